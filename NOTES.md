@@ -1,0 +1,19 @@
+# Notes
+
+## Open questions
+- **Which luck does a step get once the histories have parted?** The spec says "one piece of luck
+  per option" and no more. Here luck belongs to a position: option 2 of the alternative's fifth step
+  gets the luck of option 2 of the record's fifth step, whatever led there.
+- **What is an ending?** The spec doesn't say, so the caller does. It's any value that can be
+  compared, such as who won or whether the parcel was late.
+
+## Rules that must always hold
+1. If I change no odds, I get back exactly what happened.
+2. An outcome switches to another only if that other's odds improved relative to its own.
+3. If my record has an outcome that had zero probability, it's refused, and I'm told the step.
+4. No alternative history has an outcome that my new odds rule out.
+5. The luck is fair: alternatives come up as often as they would among all the Gumbel scores that
+   agree with my record.
+6. The luck is fixed: with one seed, every policy that I try meets the same luck.
+7. The first points of departure and the count of changed endings are true of the histories that
+   I'm given.
