@@ -1,0 +1,115 @@
+// Numbers that aren't negative, with a float's 53 bits of precision and no limit to their range.
+//
+// The package's rules compare products of odds. A product of floats rounds, and can overflow or
+// vanish, and any of those could switch an outcome that has to stay. Here they're compared exactly.
+
+const leading_bit = 1 << 52
+
+// The unit is 2^-128 of the smallest float, so that even that float can be normalized and then
+// scaled down with no loss.
+const spare_bits = 128
+
+// Stands for mantissa * 2^exponent units.
+pub type Amount { mantissa: Int, exponent: Size }
+  where mantissa == 0 or leading_bit <= mantissa < 2 * leading_bit
+
+pub const zero = Amount { mantissa: 0, exponent: 0 }
+
+pub spec fn Amount.units(self) -> Int { @mantissa * pow2(@exponent) }
+
+// The number of units in a finite float, without its sign, as IEEE 754 defines its bits.
+pub spec fn exact(x: F64) -> Int {
+  field = Int((x.bits() >> 52) & 0x7ff)
+  fraction = Int(x.bits() & 0xf_ffff_ffff_ffff)
+  if field == 0 { return fraction * pow2(spare_bits) }
+  (leading_bit + fraction) * pow2(field - 1 + spare_bits)
+}
+
+// Converts a finite float with no rounding. Its sign is ignored, so -0.0 is zero.
+pub fn Amount.of_float(x: F64) -> Amount {
+  claim result.units() == exact(x)
+
+  field = Int((x.bits() >> 52) & 0x7ff)
+  var mantissa = Int(x.bits() & 0xf_ffff_ffff_ffff), exponent = spare_bits
+  if field > 0 {
+    return Amount { mantissa: leading_bit + mantissa, exponent: exponent + field - 1 }
+  }
+
+  if mantissa == 0 { return zero }
+
+  while mantissa < leading_bit {
+    invariant mantissa * pow2(exponent) == exact(x)
+    invariant 0 < mantissa < 2 * leading_bit and 0 <= exponent <= spare_bits
+    decreases 2 * leading_bit - mantissa
+
+    mantissa *= 2
+    exponent -= 1
+  }
+
+  Amount { mantissa, exponent }
+}
+
+pub fn Amount.is_zero(self) -> Bool {
+  claim result == (@units() == 0)
+
+  @mantissa == 0
+}
+
+// Says whether a * b < c * d, with no rounding.
+pub fn is_product_less(a: Amount, b: Amount, c: Amount, d: Amount) -> Bool {
+  claim result == (a.units() * b.units() < c.units() * d.units())
+
+  left = i128(a.mantissa) * i128(b.mantissa)
+  right = i128(c.mantissa) * i128(d.mantissa)
+  proof {
+    product_in_units(a, b)
+    product_in_units(c, d)
+    compare_scaled(left, a.exponent + b.exponent, right, c.exponent + d.exponent)
+  }
+
+  if left == 0 or right == 0 { return left < right }
+
+  // Both products are from 2^104 to 2^106, so a gap of two in the exponents settles it.
+  gap = (a.exponent + b.exponent) - (c.exponent + d.exponent)
+  match gap {
+    -1 => left < 2 * right
+    0 => left < right
+    1 => 2 * left < right
+    else => gap < 0
+  }
+}
+
+spec fn is_mantissa_product(n: Int) -> Bool { n == 0 or 1 << 104 <= n < 1 << 106 }
+
+proof fn product_in_units(a: Amount, b: Amount) {
+  claim a.units() * b.units() == (a.mantissa * b.mantissa) * pow2(a.exponent + b.exponent)
+  claim is_mantissa_product(a.mantissa * b.mantissa)
+
+  pow2_of_sum(a.exponent, b.exponent)
+}
+
+proof fn compare_scaled(left: Int, m: Int, right: Int, n: Int) {
+  require is_mantissa_product(left), is_mantissa_product(right), m >= 0, n >= 0
+
+  claim (left * pow2(m) < right * pow2(n))
+    == if left == 0 or right == 0 {
+      left < right
+    } else {
+      match m - n {
+        -1 => left < 2 * right
+        0 => left < right
+        1 => 2 * left < right
+        else => m < n
+      }
+    }
+
+  if m >= n + 2 {
+    pow2_of_sum(n, 2)
+    pow2_grows(n + 2, m)
+  }
+
+  if n >= m + 2 {
+    pow2_of_sum(m, 2)
+    pow2_grows(m + 2, n)
+  }
+}

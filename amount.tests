@@ -1,0 +1,42 @@
+const smallest = F64.from_bits(1)
+
+// Any finite float that isn't negative, spread evenly over the exponents.
+fn float_from(bits: u64) -> F64 { F64.from_bits(bits % F64.infinity().bits()) }
+
+fn Amount.to_float(self) -> F64 { F64(@mantissa).ldexp(@exponent - spare_bits - 1074) }
+
+fn is_less(a: F64, b: F64, c: F64, d: F64) -> Bool {
+  is_product_less(Amount.of_float(a), Amount.of_float(b), Amount.of_float(c), Amount.of_float(d))
+}
+
+test "a float is converted with no loss" (bits: u64) {
+  x = float_from(bits)
+  expect Amount.of_float(x).to_float() == x
+}
+
+test "the floats at the ends of the range are converted with no loss" {
+  x = each(0.0, -0.0, smallest, 3.0 * smallest, F64.smallest_normal(), 1.0, F64.max_value())
+  expect Amount.of_float(x).to_float() == x
+  expect Amount.of_float(x).is_zero() == (x == 0.0)
+}
+
+test "products of small whole numbers compare as Ints do" {
+  for a in 0..9 {
+    for b in 0..9 {
+      for c in 0..9 {
+        for d in 0..9 {
+          expect is_less(F64(a), F64(b), F64(c), F64(d)) == (a * b < c * d)
+        }
+      }
+    }
+  }
+}
+
+test "products are told apart where floats would round, overflow or vanish" {
+  above_one = 1.0 + F64.epsilon()
+  below_one = 1.0 - F64.epsilon()
+  expect above_one * below_one == 1.0 and is_less(above_one, below_one, 1.0, 1.0)
+  expect is_less(1e300, 1e300, 1e300, 2e300) and not is_less(1e300, 2e300, 1e300, 1e300)
+  expect is_less(0.0, 1.0, smallest, smallest)
+  expect is_less(smallest, smallest, smallest, 2.0 * smallest)
+}
