@@ -1,0 +1,37 @@
+// The odds of one step are a list of weights, one for each option. An option's probability is its
+// weight over their total. An option that's past the end of the list has a weight of zero.
+
+// Why a step was refused. A case's Int is the option at fault.
+pub type Reason = bad_weight(Int) | unknown_outcome(Int) | impossible_outcome(Int)
+
+Reason is Shown {
+  fn text(self) -> Text {
+    match self {
+      :bad_weight(option) => "the weight of option {option} is negative or isn't finite"
+      :unknown_outcome(option) => "outcome {option} was observed, but isn't one of the options"
+      :impossible_outcome(option) => "outcome {option} was observed, but had zero probability"
+    }
+  }
+}
+
+pub spec fn has_only_weights(odds: [F64]) -> Bool {
+  every x in odds { x.is_finite() and x >= 0.0 }
+}
+
+pub spec fn is_possible(odds: [F64], option: Int) -> Bool {
+  0 <= option < odds.size and odds[option] > 0.0
+}
+
+// Says why these odds can't have given this outcome, if they can't.
+pub fn fault_in_observation(odds: [F64], outcome: Int) -> Reason? {
+  claim (result is none) == (has_only_weights(odds) and is_possible(odds, outcome))
+  claim if has_only_weights(odds) and 0 <= outcome < odds.size and odds[outcome] == 0.0 {
+    result == Reason.impossible_outcome(outcome)
+  }
+
+  if find_bad_weight(odds) is some(option) { return :bad_weight(option) }
+  weight = odds.get(outcome) else return :unknown_outcome(outcome)
+  if weight == 0.0 { :impossible_outcome(outcome) } else { none }
+}
+
+fn find_bad_weight(odds: [F64]) -> Int? { odds.find_where(x => not x.is_finite() or x < 0.0) }
