@@ -9,6 +9,9 @@ const leading_bit = 1 << 52
 // scaled down with no loss.
 const spare_bits = 128
 
+// 1.0 is 2 to this power, in units.
+const bits_below_one = 1074 + spare_bits
+
 // Stands for mantissa * 2^exponent units.
 pub type Amount { mantissa: Int, exponent: Size }
   where mantissa == 0 or leading_bit <= mantissa < 2 * leading_bit
@@ -53,6 +56,34 @@ pub fn Amount.is_zero(self) -> Bool {
   claim result == (@units() == 0)
 
   @mantissa == 0
+}
+
+// Adds two amounts, rounding down. Rounding never takes the sum below either of them.
+pub fn Amount.plus(self, other: Amount) -> Amount {
+  claim result.units() >= @units() and result.units() >= other.units()
+
+  if @is_zero() { return other }
+  if other.is_zero() { return self }
+  (high, low) = if @exponent >= other.exponent { (self, other) } else { (other, self) }
+  gap = high.exponent - low.exponent
+  proof pow2_grows(low.exponent, high.exponent)
+  normalized(high.mantissa + if gap > 52 { 0 } else { low.mantissa >> gap }, high.exponent)
+}
+
+// Multiplies by a finite float, rounding down. There's room to scale any float down by 2^76.
+pub fn Amount.times(self, factor: F64) -> Amount {
+  other = Amount.of_float(factor)
+  if @is_zero() or other.is_zero() { return zero }
+  mantissa = Int((i128(@mantissa) * i128(other.mantissa)) >> 52)
+  normalized(mantissa, @exponent + other.exponent + 52 - bits_below_one)
+}
+
+// Drops the last bit of a mantissa that has grown one bit too long.
+fn normalized(mantissa: Int, exponent: Int) -> Amount {
+  require leading_bit <= mantissa < 4 * leading_bit
+
+  if mantissa < 2 * leading_bit { return Amount { mantissa, exponent } }
+  Amount { mantissa: mantissa / 2, exponent: exponent + 1 }
 }
 
 // Says whether a * b < c * d, with no rounding.

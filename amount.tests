@@ -3,7 +3,7 @@ const smallest = F64.from_bits(1)
 // Any finite float that isn't negative, spread evenly over the exponents.
 fn float_from(bits: u64) -> F64 { F64.from_bits(bits % F64.infinity().bits()) }
 
-fn Amount.to_float(self) -> F64 { F64(@mantissa).ldexp(@exponent - spare_bits - 1074) }
+fn Amount.to_float(self) -> F64 { F64(@mantissa).ldexp(@exponent - bits_below_one) }
 
 fn is_less(a: F64, b: F64, c: F64, d: F64) -> Bool {
   is_product_less(Amount.of_float(a), Amount.of_float(b), Amount.of_float(c), Amount.of_float(d))
@@ -39,4 +39,24 @@ test "products are told apart where floats would round, overflow or vanish" {
   expect is_less(1e300, 1e300, 1e300, 2e300) and not is_less(1e300, 2e300, 1e300, 1e300)
   expect is_less(0.0, 1.0, smallest, smallest)
   expect is_less(smallest, smallest, smallest, 2.0 * smallest)
+}
+
+// Amounts round down and floats round to the nearest, so they can differ in the last place.
+fn is_rounded_down_from(x: F64, nearest: F64) -> Bool {
+  x == nearest or x == nearest.nextafter(0.0)
+}
+
+test "sums and products agree with floats" (a: u32, b: u32, shift: i8) {
+  x = F64(a) / 7.0
+  y = (F64(b) / 3.0).ldexp(Int(shift) / 2)
+  expect is_rounded_down_from(Amount.of_float(x).plus(Amount.of_float(y)).to_float(), x + y)
+  expect is_rounded_down_from(Amount.of_float(x).times(y).to_float(), x * y)
+}
+
+test "sums and products go on past both ends of a float's range" {
+  largest = Amount.of_float(F64.max_value())
+  expect largest.plus(largest).times(0.5) == largest
+
+  least = Amount.of_float(smallest)
+  expect least.times(1.0.ldexp(-76)).times(1.0.ldexp(76)) == least
 }
