@@ -18,10 +18,17 @@ pub type Amount { mantissa: Int, exponent: Size }
 
 pub const zero = Amount { mantissa: 0, exponent: 0 }
 
-pub spec fn Amount.units(self) -> Int { @mantissa * pow2(@exponent) }
+pub spec fn Amount.units(self) -> Int {
+  claim result >= 0
+
+  @mantissa * pow2(@exponent)
+}
 
 // The number of units in a finite float, without its sign, as IEEE 754 defines its bits.
 pub spec fn exact(x: F64) -> Int {
+  claim result >= 0
+  claim if x.is_finite() { (result == 0) == (x == 0.0) }
+
   field = Int((x.bits() >> 52) & 0x7ff)
   fraction = Int(x.bits() & 0xf_ffff_ffff_ffff)
   if field == 0 { return fraction * pow2(spare_bits) }

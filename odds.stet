@@ -1,5 +1,6 @@
 // The odds of one step are a list of weights, one for each option. An option's probability is its
 // weight over their total. An option that's past the end of the list has a weight of zero.
+import ./amount { Amount, exact }
 
 // Why a step was refused. A case's Int is the option at fault.
 pub type Reason = bad_weight(Int) | unknown_outcome(Int) | impossible_outcome(Int)
@@ -20,6 +21,26 @@ pub spec fn has_only_weights(odds: [F64]) -> Bool {
 
 pub spec fn is_possible(odds: [F64], option: Int) -> Bool {
   0 <= option < odds.size and odds[option] > 0.0
+}
+
+// An option's weight as an exact whole number, so that claims can multiply it with no rounding.
+pub spec fn exact_weight(odds: [F64], option: Int) -> Int {
+  claim result >= 0
+
+  if 0 <= option < odds.size { exact(odds[option]) } else { 0 }
+}
+
+// Whether the odds of `option` against `rival` are better after than before. It's cross-multiplied,
+// so it also holds if the option became possible, or is possible and its rival no longer is.
+pub spec fn has_improved(option: Int, rival: Int, before: [F64], after: [F64]) -> Bool {
+  exact_weight(after, option) * exact_weight(before, rival)
+    > exact_weight(before, option) * exact_weight(after, rival)
+}
+
+pub fn weight_of(odds: [F64], option: Int) -> Amount {
+  claim result.units() == exact_weight(odds, option)
+
+  if odds.get(option) is some(x) { Amount.of_float(x) } else { amount.zero }
 }
 
 // Says why these odds can't have given this outcome, if they can't.
