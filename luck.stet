@@ -7,19 +7,30 @@
 import random
 
 import ./amount { Amount, is_product_less }
-import ./odds { exact_weight, has_improved, has_only_weights, is_possible, weight_of }
+import ./odds { can_roll, exact_weight, has_improved, has_only_weights, is_possible, weight_of }
 
 // Returns what a step that was observed would have given under other odds. The seed decides its
 // luck, and the new odds have no say in that.
 pub fn replay_step(recorded: [F64], observed: Int, new_odds: [F64], seed: u64) -> Int {
-  proved require has_only_weights(recorded), is_possible(recorded, observed)
-  proved require has_only_weights(new_odds), any weight in new_odds { weight > 0.0 }
+  proved require has_only_weights(recorded), is_possible(recorded, observed), can_roll(new_odds)
 
   claim is_possible(new_odds, result)
   claim result == observed or has_improved(result, observed, recorded, new_odds)
 
   distances = distances_given(recorded, observed, max(recorded.size, new_odds.size), seed)
   winner(distances, new_odds, observed)
+}
+
+// Returns the outcome of a step that was never observed, so that nothing is known of its luck.
+pub fn unrecorded_step(odds: [F64], seed: u64) -> Int {
+  proved require can_roll(odds)
+
+  claim is_possible(odds, result)
+
+  var rng = random.new(seed)
+  distances = List.filled_by(odds.size, _ => Amount.of_float(exponential(edit rng)))
+  first_possible = odds.find_where(weight => weight > 0.0) else panic("the odds were checked")
+  winner(distances, odds, first_possible)
 }
 
 // Draws distances for `count` options, from among those with which `observed` wins the race.

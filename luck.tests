@@ -97,3 +97,12 @@ test "averaged over what might have been observed, outcomes follow the new odds"
 
   for option, chance in new_odds { expect is_share_near(average[option], chance) }
 }
+
+test "a step that was never observed follows its odds" {
+  chances = [0.0, 0.6, 0.1, 0.3]
+  var counts = List.filled(4, 0)
+  for seed in 0..draws { counts[unrecorded_step(chances, u64(seed))] += 1 }
+  for option, chance in chances {
+    expect is_share_near(F64(counts[option]) / F64(draws), chance)
+  }
+}

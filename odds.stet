@@ -3,12 +3,17 @@
 import ./amount { Amount, exact }
 
 // Why a step was refused. A case's Int is the option at fault.
-pub type Reason = bad_weight(Int) | unknown_outcome(Int) | impossible_outcome(Int)
+pub type Reason =
+  | bad_weight(Int)
+  | nothing_possible
+  | unknown_outcome(Int)
+  | impossible_outcome(Int)
 
 Reason is Shown {
   fn text(self) -> Text {
     match self {
       :bad_weight(option) => "the weight of option {option} is negative or isn't finite"
+      :nothing_possible => "no option has a weight above zero"
       :unknown_outcome(option) => "outcome {option} was observed, but isn't one of the options"
       :impossible_outcome(option) => "outcome {option} was observed, but had zero probability"
     }
@@ -17,6 +22,10 @@ Reason is Shown {
 
 pub spec fn has_only_weights(odds: [F64]) -> Bool {
   every x in odds { x.is_finite() and x >= 0.0 }
+}
+
+pub spec fn can_roll(odds: [F64]) -> Bool {
+  has_only_weights(odds) and any x in odds { x > 0.0 }
 }
 
 pub spec fn is_possible(odds: [F64], option: Int) -> Bool {
@@ -41,6 +50,14 @@ pub fn weight_of(odds: [F64], option: Int) -> Amount {
   claim result.units() == exact_weight(odds, option)
 
   if odds.get(option) is some(x) { Amount.of_float(x) } else { amount.zero }
+}
+
+// Says why these odds can't give any outcome, if they can't.
+pub fn fault_in_odds(odds: [F64]) -> Reason? {
+  claim (result is none) == can_roll(odds)
+
+  if find_bad_weight(odds) is some(option) { return :bad_weight(option) }
+  if odds.any(x => x > 0.0) { none } else { :nothing_possible }
 }
 
 // Says why these odds can't have given this outcome, if they can't.

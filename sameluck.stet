@@ -3,7 +3,12 @@
 
 pub module
 
-import ./odds { fault_in_observation, has_only_weights, is_possible }
+import random
+
+import ./luck
+import ./odds {
+  can_roll, fault_in_observation, fault_in_odds, has_improved, has_only_weights, is_possible,
+}
 
 // One random event that was observed. `odds` has a weight for each option, and needn't add up to 1.
 // `outcome` is the position of the option that came up, counting from 0.
@@ -42,6 +47,77 @@ pub fn Record.new(take steps: List<Step>) -> Record fails Refusal {
 }
 
 pub fn Record.outcomes(self) -> List<Int> { @steps.map(step => step.outcome) }
+
+// One alternative history in the making. Its nth roll meets the luck of the record's nth step.
+pub type Replay {
+  pub readonly record: read Record,
+  pub readonly outcomes: List<Int>,  // What has been rolled so far.
+  step_seeds: random.Rng,
+}
+
+// Starts an alternative history. Each `draw` of a seed is an independent guess at the hidden luck,
+// and the same two numbers always give the same luck, whatever odds are rolled with it.
+pub fn Record.replay(self, draw: Int, seed: Int = 0) -> Replay {
+  claim identical(result.record.steps, @steps) and result.outcomes.is_empty()
+
+  Replay { record: self, outcomes: [], step_seeds: random.stream(seed, draw) }
+}
+
+// Takes the next step under these odds, and returns its outcome. Options are matched with the
+// record's by position, and one that either list leaves off has a weight of zero there. Past the
+// end of the record, the luck is fresh.
+pub fn Replay.roll(edit self, odds: [F64]) -> Int fails Refusal {
+  spec at = (old @outcomes).size
+
+  claim succeeds == can_roll(odds)
+  claim if fails Refusal { step, .. } { step == at and identical(self, old self) }
+  claim identical(@record.steps, (old self).record.steps)
+  claim if succeeds {
+    @outcomes == old @outcomes + [result] and is_possible(odds, result)
+  }
+
+  claim if succeeds and @record.steps.get(at) is some(step) {
+    result == step.outcome or has_improved(result, step.outcome, step.odds, odds)
+  }
+
+  if fault_in_odds(odds) is some(reason) { fail Refusal { step: @outcomes.size, reason } }
+
+  // Each step has its own generator, so that a step with more options doesn't shift later luck.
+  seed = @step_seeds.next()
+  outcome = if @record.steps.get(@outcomes.size) is some(step) {
+    luck.replay_step(step.odds, step.outcome, odds, seed)
+  } else {
+    luck.unrecorded_step(odds, seed)
+  }
+
+  @outcomes.push(outcome)
+  outcome
+}
+
+// Returns the first step at which this history differs from the record, or none if they're the
+// same. If one is only the start of the other, that's the step where the shorter one stops.
+pub fn Replay.departure(self) -> Int? {
+  claim is_first_departure(result, @outcomes, @record.steps)
+
+  steps = @record.steps
+  for at, outcome in @outcomes {
+    if at == steps.size or outcome != steps[at].outcome { return at }
+  }
+
+  if @outcomes.size < steps.size { @outcomes.size } else { none }
+}
+
+// Whether two histories agree before `departure` and not at it, or with none, agree throughout.
+pub spec fn is_first_departure(departure: Int?, outcomes: [Int], steps: [Step]) -> Bool {
+  shared = departure else outcomes.size
+  0 <= shared <= min(outcomes.size, steps.size)
+    and (every at in 0..shared { outcomes[at] == steps[at].outcome })
+    and if shared < min(outcomes.size, steps.size) {
+      outcomes[shared] != steps[shared].outcome
+    } else {
+      (departure is none) == (outcomes.size == steps.size)
+    }
+}
 
 // Whether a step's weights are finite and not negative, and its outcome's is above zero.
 pub spec fn Step.could_happen(self) -> Bool {
