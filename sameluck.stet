@@ -99,12 +99,95 @@ pub fn Replay.roll(edit self, odds: [F64]) -> Int fails Refusal {
 pub fn Replay.departure(self) -> Int? {
   claim is_first_departure(result, @outcomes, @record.steps)
 
-  steps = @record.steps
-  for at, outcome in @outcomes {
-    if at == steps.size or outcome != steps[at].outcome { return at }
+  @record.departure_of(@outcomes)
+}
+
+fn Record.departure_of(self, outcomes: [Int]) -> Int? {
+  claim is_first_departure(result, outcomes, @steps)
+
+  for at, outcome in outcomes {
+    if at == @steps.size or outcome != @steps[at].outcome { return at }
   }
 
-  if @outcomes.size < steps.size { @outcomes.size } else { none }
+  if outcomes.size < @steps.size { outcomes.size } else { none }
+}
+
+// How many alternative histories to draw.
+pub type Draws = Size where it >= 1
+
+// What might have happened. `departure` is as in `Replay.departure`.
+pub data History<Ending: Owned> { outcomes: List<Int>, departure: Int?, ending: Ending }
+
+pub type Report<Ending: Owned> {
+  pub readonly histories: List<History<Ending>>,  // One for each draw, in order.
+  pub readonly changed_count: Size,               // How many of them didn't end as the record did.
+
+  // How many first departed at each step. The last is for those that went on past the record's end.
+  pub readonly departure_counts: List<Int>,
+}
+
+// How often the ending changed, from 0 to 1.
+pub fn Report.change_rate(self) -> F64 { F64(@changed_count) / F64(@histories.size) }
+
+// Draws alternative histories under a policy, and compares their endings with the actual one.
+//
+// The policy is called once for each draw. It plays from the first step, calls `roll` for each
+// random event, and returns how things ended. It may choose its odds by what it has rolled so far,
+// and stop before or after the record does. If it fails, so does this call.
+pub fn Record.what_if<Ending: Owned + Equal, E>(
+  self,
+  actual_ending: Ending,
+  policy: fn(edit Replay) -> Ending fails E,
+  draws: Draws = 10_000,
+  seed: Int = 0,
+) -> Report<Ending> fails E {
+  claim if succeeds {
+    result.histories.size == draws
+      and result.changed_count == result.histories.count(drawn => drawn.ending != actual_ending)
+      and has_true_departures(result.histories, @steps)
+      and result.departure_counts.size == @steps.size + 1
+      and counts_departures(result.departure_counts, result.histories)
+  }
+
+  var histories = List<History<Ending>>()
+  for draw in 0..draws {
+    invariant histories.size == draw and has_true_departures(histories, @steps)
+
+    var replay = @replay(draw, seed)
+    ending = policy(edit replay)
+    departure = @departure_of(replay.outcomes)
+    histories.push(History { outcomes: replay.outcomes, departure, ending })
+  }
+
+  changed_count = histories.count(history => history.ending != actual_ending)
+  departure_counts = count_departures(histories, @steps.size)
+  Report { histories, changed_count, departure_counts }
+}
+
+fn count_departures<Ending: Owned>(histories: [History<Ending>], step_count: Size) -> List<Int> {
+  claim result.size == step_count + 1 and counts_departures(result, histories)
+
+  var counts = List.filled(step_count + 1, 0)
+  for draw, history in histories {
+    invariant counts.size == step_count + 1 and counts_departures(counts, histories[..draw])
+
+    if history.departure is some(at) { counts[at] += 1 }
+  }
+
+  counts
+}
+
+pub spec fn has_true_departures<Ending: Owned>(
+  histories: [History<Ending>],
+  steps: [Step],
+) -> Bool {
+  every history in histories {
+    is_first_departure(history.departure, history.outcomes, steps)
+  }
+}
+
+pub spec fn counts_departures<Ending: Owned>(counts: [Int], histories: [History<Ending>]) -> Bool {
+  every at, count in counts { count == histories.count(history => history.departure == at) }
 }
 
 // Whether two histories agree before `departure` and not at it, or with none, agree throughout.
