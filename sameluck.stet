@@ -76,9 +76,7 @@ pub fn Replay.roll(edit self, odds: [F64]) -> Int fails Refusal {
     @outcomes == old @outcomes + [result] and is_possible(odds, result)
   }
 
-  claim if succeeds and @record.steps.get(at) is some(step) {
-    result == step.outcome or has_improved(result, step.outcome, step.odds, odds)
-  }
+  claim if succeeds and at < @record.steps.size { @record.steps[at].allows(result, odds) }
 
   if fault_in_odds(odds) is some(reason) { fail Refusal { step: @outcomes.size, reason } }
 
@@ -164,6 +162,45 @@ pub fn Record.what_if<Ending: Owned + Equal, E>(
   Report { histories, changed_count, departure_counts }
 }
 
+// Like `what_if`, for new odds that are known in advance, with one list for each step. `ending_of`
+// says how a list of outcomes ends, and judges the record's too.
+pub fn Record.what_if_odds<Ending: Owned + Equal>(
+  self,
+  new_odds: [List<F64>],
+  ending_of: fn([Int]) -> Ending,
+  draws: Draws = 10_000,
+  seed: Int = 0,
+) -> Report<Ending> fails Refusal {
+  claim succeeds == every odds in new_odds { can_roll(odds) }
+  claim if succeeds {
+    result.histories.size == draws
+      and every history in result.histories { obeys_odds(history.outcomes, new_odds, @steps) }
+  }
+
+  spec var calls = 0
+  @what_if(ending_of(@outcomes()), (edit replay) => {
+    invariant calls == 0 or every odds in new_odds { can_roll(odds) }
+
+    spec calls += 1
+    replay.roll_all(new_odds)
+    ending_of(replay.outcomes)
+  }, draws, seed)
+}
+
+fn Replay.roll_all(edit self, new_odds: [List<F64>]) {
+  require @outcomes.is_empty()
+
+  claim succeeds == every odds in new_odds { can_roll(odds) }
+  claim if succeeds { obeys_odds(@outcomes, new_odds, (old self).record.steps) }
+
+  for at, odds in new_odds {
+    invariant identical(@record.steps, (old self).record.steps)
+    invariant obeys_odds(@outcomes, new_odds[..at], @record.steps)
+
+    _ = @roll(odds)
+  }
+}
+
 fn count_departures<Ending: Owned>(histories: [History<Ending>], step_count: Size) -> List<Int> {
   claim result.size == step_count + 1 and counts_departures(result, histories)
 
@@ -175,6 +212,14 @@ fn count_departures<Ending: Owned>(histories: [History<Ending>], step_count: Siz
   }
 
   counts
+}
+
+// Whether each step has an outcome that its new odds make possible, and that the record allows.
+pub spec fn obeys_odds(outcomes: [Int], new_odds: [List<F64>], steps: [Step]) -> Bool {
+  outcomes.size == new_odds.size and every at, outcome in outcomes {
+    is_possible(new_odds[at], outcome)
+      and (at >= steps.size or steps[at].allows(outcome, new_odds[at]))
+  }
 }
 
 pub spec fn has_true_departures<Ending: Owned>(
@@ -200,6 +245,12 @@ pub spec fn is_first_departure(departure: Int?, outcomes: [Int], steps: [Step]) 
     } else {
       (departure is none) == (outcomes.size == steps.size)
     }
+}
+
+// Whether an outcome is the observed one, or one whose odds improved relative to the observed
+// one's.
+pub spec fn Step.allows(self, outcome: Int, new_odds: [F64]) -> Bool {
+  outcome == @outcome or has_improved(outcome, @outcome, @odds, new_odds)
 }
 
 // Whether a step's weights are finite and not negative, and its outcome's is above zero.

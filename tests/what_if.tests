@@ -73,3 +73,29 @@ test "a policy's failures reach the caller" {
     0
   }) fails GaveUp {}
 }
+
+fn hit_count(outcomes: [Int]) -> Int { outcomes.count(outcome => outcome == hit) }
+
+test "a table of new odds gives the histories of the policy that rolls them" (seed: Int) {
+  record = three_misses()
+  new_odds: List<List<F64>> = [[0.7, 0.3], [0.35, 0.65], [0.1, 0.9], [0.5, 0.5]]
+  by_table = record.what_if_odds(new_odds, hit_count, 20, seed)
+  by_policy = record.what_if(0, (edit replay) => new_odds.sum(odds => replay.roll(odds)), 20, seed)
+  expect by_table.histories == by_policy.histories
+  expect by_table.changed_count == by_policy.changed_count
+}
+
+test "a table of unchanged odds changes nothing" {
+  record =
+    Record([Step { odds: [0.1, 0.2, 0.7], outcome: hit }, Step { odds: [1.0, 9.0], outcome: miss }])
+  report = record.what_if_odds(record.steps.map(step => step.odds), hit_count)
+  expect report.changed_count == 0 and report.departure_counts == [0, 0, 0]
+  expect report.histories.all(history => history.outcomes == [hit, miss])
+}
+
+test "a table is refused at its first bad step" {
+  expect three_misses().what_if_odds([[1.0], [0.0, 0.0], [-1.0]], hit_count) fails Refusal {
+    step: 1,
+    reason: :nothing_possible,
+  }
+}
