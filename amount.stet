@@ -151,3 +151,12 @@ proof fn compare_scaled(left: Int, m: Int, right: Int, n: Int) {
     pow2_grows(m + 2, n)
   }
 }
+
+// A larger float has at least as many units.
+pub proof fn exact_keeps_order(a: F64, b: F64) {
+  claim if 0.0 <= a <= b and b.is_finite() { exact(a) <= exact(b) }
+
+  m = max(Int((a.bits() >> 52) & 0x7ff), 1) - 1 + spare_bits
+  n = max(Int((b.bits() >> 52) & 0x7ff), 1) - 1 + spare_bits
+  if m <= n { pow2_grows(m, n) }
+}

@@ -177,6 +177,12 @@ pub fn Record.what_if_odds<Ending: Owned + Equal>(
       and every history in result.histories { obeys_odds(history.outcomes, new_odds, @steps) }
   }
 
+  claim if succeeds {
+    (every history in result.histories { identical(history.ending, ending_of(history.outcomes)) })
+      and result.changed_count
+        == result.histories.count(drawn => drawn.ending != ending_of(@outcomes()))
+  }
+
   spec var calls = 0
   @what_if(ending_of(@outcomes()), (edit replay) => {
     invariant calls == 0 or every odds in new_odds { can_roll(odds) }
