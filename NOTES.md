@@ -17,3 +17,11 @@
 6. The luck is fixed: with one seed, every policy that I try meets the same luck.
 7. The first points of departure and the count of changed endings are true of the histories that
    I'm given.
+
+## Other rules
+- A roll that's refused changes nothing and uses up no luck, so a policy may catch it and go on.
+- Weights are taken as exactly the floats that they are, and -0.0 is zero. In an exact tie, the
+  observed outcome stays.
+- Only the outcomes decide a departure. A policy whose decisions differ but whose outcomes don't has
+  none, though its ending may change.
+- Asking for no draws is the caller's mistake, and panics.
