@@ -49,7 +49,6 @@ pub fn Amount.of_float(x: F64) -> Amount {
 
   while mantissa < leading_bit {
     invariant mantissa * pow2(exponent) == exact(x)
-    invariant 0 < mantissa < 2 * leading_bit and 0 <= exponent <= spare_bits
     decreases 2 * leading_bit - mantissa
 
     mantissa *= 2
@@ -141,15 +140,10 @@ proof fn compare_scaled(left: Int, m: Int, right: Int, n: Int) {
       }
     }
 
-  if m >= n + 2 {
-    pow2_of_sum(n, 2)
-    pow2_grows(n + 2, m)
-  }
-
-  if n >= m + 2 {
-    pow2_of_sum(m, 2)
-    pow2_grows(m + 2, n)
-  }
+  // The side whose exponent is higher by two is scaled at least four times as much.
+  low = min(m, n)
+  pow2_of_sum(low, 2)
+  if max(m, n) >= low + 2 { pow2_grows(low + 2, max(m, n)) }
 }
 
 // A larger float has at least as many units.

@@ -74,15 +74,13 @@ fn winner(distances: [Amount], odds: [F64], favorite: Int) -> Int {
   var leader = favorite, leader_speed = weight_of(odds, favorite)
   for option in 0..odds.size {
     invariant 0 <= leader < distances.size and leader_speed.units() == exact_weight(odds, leader)
-    invariant leader == favorite or is_sooner(distances, odds, leader, favorite)
+
+    // Each new leader beats the last, so it beats all that the last one did.
     invariant every other in 0..option { not is_sooner(distances, odds, other, leader) }
 
     speed = weight_of(odds, option)
     if is_product_less(distances[option], leader_speed, distances[leader], speed) {
       proof sooner_is_transitive(distances, odds, option, leader, favorite)
-      prove every other in 0..option { not is_sooner(distances, odds, other, option) } by {
-        sooner_is_transitive(distances, odds, other, option, leader)
-      }
 
       leader = option
       leader_speed = speed

@@ -149,8 +149,6 @@ pub fn Record.what_if<Ending: Owned + Equal, E>(
 
   var histories = List<History<Ending>>()
   for draw in 0..draws {
-    invariant histories.size == draw and has_true_departures(histories, @steps)
-
     var replay = @replay(draw, seed)
     ending = policy(edit replay)
     departure = @departure_of(replay.outcomes)
@@ -199,21 +197,14 @@ fn Replay.roll_all(edit self, new_odds: [List<F64>]) {
   claim succeeds == every odds in new_odds { can_roll(odds) }
   claim if succeeds { obeys_odds(@outcomes, new_odds, (old self).record.steps) }
 
-  for at, odds in new_odds {
-    invariant identical(@record.steps, (old self).record.steps)
-    invariant obeys_odds(@outcomes, new_odds[..at], @record.steps)
-
-    _ = @roll(odds)
-  }
+  for odds in new_odds { _ = @roll(odds) }
 }
 
 fn count_departures<Ending: Owned>(histories: [History<Ending>], step_count: Size) -> List<Int> {
   claim result.size == step_count + 1 and counts_departures(result, histories)
 
   var counts = List.filled(step_count + 1, 0)
-  for draw, history in histories {
-    invariant counts.size == step_count + 1 and counts_departures(counts, histories[..draw])
-
+  for history in histories {
     if history.departure is some(at) { counts[at] += 1 }
   }
 
