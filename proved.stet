@@ -1,6 +1,7 @@
 // Laws about several calls. This file is only here for its proofs, and users can't import it.
 import ./amount
-import ./sameluck { Record }
+import ./odds { can_roll }
+import ./sameluck { Draws, Record, Refusal, Replay, Report, Step }
 
 // Unchanged odds are never refused, and reproduce the record exactly, whatever luck is drawn.
 pub fn replay_unchanged(record: Record, draw: Int, seed: Int) -> Bool {
@@ -18,7 +19,7 @@ pub fn replay_unchanged(record: Record, draw: Int, seed: Int) -> Bool {
 }
 
 // Nobody who would have done the same again is told that it might have ended differently.
-pub fn no_regret_without_a_change(record: Record, draws: sameluck.Draws, seed: Int) -> Bool {
+pub fn no_regret_without_a_change(record: Record, draws: Draws, seed: Int) -> Bool {
   claim succeeds and result
 
   same_odds = record.steps.map(step => step.odds)
@@ -28,12 +29,12 @@ pub fn no_regret_without_a_change(record: Record, draws: sameluck.Draws, seed: I
 
 // Better odds of success never turn a success into a failure.
 pub fn success_survives_better_odds(failure: F64, success: F64, better: F64, draw: Int) -> Bool {
-  require better >= success
+  require 0.0 <= failure, failure.is_finite(), 0.0 < success <= better, better.is_finite()
 
-  claim if succeeds { result }
+  claim succeeds and result
 
   proof amount.exact_keeps_order(success, better)
-  record = Record([sameluck.Step { odds: [failure, success], outcome: 1 }])
+  record = Record([Step { odds: [failure, success], outcome: 1 }])
   var replay = record.replay(draw)
   replay.roll([failure, better]) == 1
 }
@@ -47,10 +48,31 @@ pub fn luck_ignores_the_policy(
   draw: Int,
   seed: Int,
 ) -> Bool {
-  claim if succeeds { result }
+  claim if can_roll(one) and can_roll(other) and can_roll(next) { succeeds and result }
 
   var first = record.replay(draw, seed), second = record.replay(draw, seed)
   _ = first.roll(one)
   _ = second.roll(other)
   first.roll(next) == second.roll(next)
+}
+
+// A function that takes a closure is only proved for those that it's passed, so this passes it any.
+pub fn under_any_policy(
+  record: Record,
+  actual_ending: Int,
+  policy: fn(edit Replay) -> Int fails Refusal,
+  draws: Draws,
+  seed: Int,
+) -> Report<Int> {
+  record.what_if(actual_ending, policy, draws, seed)
+}
+
+pub fn under_any_table(
+  record: Record,
+  new_odds: [List<F64>],
+  ending_of: fn([Int]) -> Int,
+  draws: Draws,
+  seed: Int,
+) -> Report<Int> {
+  record.what_if_odds(new_odds, ending_of, draws, seed)
 }

@@ -46,7 +46,11 @@ pub fn Record.new(take steps: List<Step>) -> Record fails Refusal {
   Record { steps }
 }
 
-pub fn Record.outcomes(self) -> List<Int> { @steps.map(step => step.outcome) }
+pub fn Record.outcomes(self) -> List<Int> {
+  claim result.size == @steps.size and every at, step in @steps { result[at] == step.outcome }
+
+  @steps.map(step => step.outcome)
+}
 
 // One alternative history in the making. Its nth roll meets the luck of the record's nth step.
 pub type Replay {
@@ -181,11 +185,11 @@ pub fn Record.what_if_odds<Ending: Owned + Equal>(
         == result.histories.count(drawn => drawn.ending != ending_of(@outcomes()))
   }
 
-  spec var calls = 0
-  @what_if(ending_of(@outcomes()), (edit replay) => {
-    invariant calls == 0 or every odds in new_odds { can_roll(odds) }
+  for step, odds in new_odds {
+    if fault_in_odds(odds) is some(reason) { fail Refusal { step, reason } }
+  }
 
-    spec calls += 1
+  @what_if(ending_of(@outcomes()), (edit replay) => {
     replay.roll_all(new_odds)
     ending_of(replay.outcomes)
   }, draws, seed)
