@@ -1,4 +1,4 @@
-import sameluck { Record, Refusal, Step }
+import sameluck { Reason, Record, Refusal, Step }
 
 fn fair_toss() -> Step { Step { odds: [0.5, 0.5], outcome: 1 } }
 
@@ -46,4 +46,12 @@ test "the first of two bad steps is the one that's named" {
   }
 
   expect message == "step 1: outcome 1 was observed, but had zero probability"
+}
+
+fn message_for(reason: Reason) -> Text { "{Refusal { step: 4, reason }}" }
+
+test message_for {
+  :bad_weight(2)      => "step 4: the weight of option 2 is negative or isn't finite"
+  :nothing_possible   => "step 4: no option has a weight above zero"
+  :unknown_outcome(7) => "step 4: outcome 7 was observed, but isn't one of the options"
 }
