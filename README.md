@@ -65,8 +65,7 @@ These hold for all weights, however large or small, since odds are compared with
 - No roll gives an outcome whose new weight is zero, and valid odds are never refused.
 - A record is accepted exactly when each of its steps could have happened. Otherwise the refusal names the first that couldn't.
 - Each history's departure is right, and a report's `changed_count` and `departure_counts` are right for its histories. That's proved for any policy whose endings are Ints, and the same code serves other types.
-
-The proofs cover calls that return, so they don't rule out a panic.
+- No call panics or loops forever, unless your own policy or `ending_of` does, you ask for no draws, or memory runs out.
 
 ## What's only tested
 - That alternatives come up with the right frequencies. The tests compare them with chances worked out by hand, and with a plain version that draws Gumbel scores until they agree with the record.

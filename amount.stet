@@ -5,9 +5,9 @@
 
 const leading_bit = 1 << 52
 
-// The unit is 2^-128 of the smallest float, so that even that float can be normalized and then
-// scaled down with no loss.
-const spare_bits = 128
+// The unit is 2^-spare_bits of the smallest float. That leaves room to normalize that float, and
+// then to multiply it by itself, so `times` works whatever its factor is.
+const spare_bits = 52 + 1074
 
 // 1.0 is 2 to this power, in units.
 const bits_below_one = 1074 + spare_bits
@@ -24,6 +24,15 @@ pub spec fn Amount.units(self) -> Int {
   @mantissa * pow2(@exponent)
 }
 
+// Whether it's zero, or is no less than the smallest float and within this many doublings of the
+// largest. Each float that's added can take a sum one doubling further.
+pub spec fn Amount.is_near_floats(self, doublings: Int) -> Bool {
+  @mantissa == 0 or spare_bits - 52 <= @exponent <= spare_bits + 2046 + doublings
+}
+
+// Whether its exponent can grow by one.
+pub spec fn Amount.can_double(self) -> Bool { @mantissa == 0 or @exponent < 1 << 56 }
+
 // The number of units in a finite float, without its sign, as IEEE 754 defines its bits.
 pub spec fn exact(x: F64) -> Int {
   claim result >= 0
@@ -38,6 +47,7 @@ pub spec fn exact(x: F64) -> Int {
 // Converts a finite float with no rounding. Its sign is ignored, so -0.0 is zero.
 pub fn Amount.of_float(x: F64) -> Amount {
   claim result.units() == exact(x)
+  claim result.is_near_floats(0)
 
   field = Int((x.bits() >> 52) & 0x7ff)
   var mantissa = Int(x.bits() & 0xf_ffff_ffff_ffff), exponent = spare_bits
@@ -66,6 +76,8 @@ pub fn Amount.is_zero(self) -> Bool {
 
 // Adds two amounts, rounding down. Rounding never takes the sum below either of them.
 pub fn Amount.plus(self, other: Amount) -> Amount {
+  proved require @can_double(), other.can_double()
+
   claim result.units() >= @units() and result.units() >= other.units()
 
   if @is_zero() { return other }
@@ -76,8 +88,26 @@ pub fn Amount.plus(self, other: Amount) -> Amount {
   normalized(high.mantissa + if gap > 52 { 0 } else { low.mantissa >> gap }, high.exponent)
 }
 
-// Multiplies by a finite float, rounding down. There's room to scale any float down by 2^76.
+// Adds up finite floats, without their signs.
+pub fn Amount.sum_of(floats: [F64]) -> Amount {
+  claim result.is_near_floats(floats.size)
+
+  var total = zero
+  for at, x in floats {
+    invariant total.is_near_floats(at)
+
+    total = total.plus(Amount.of_float(x))
+  }
+
+  total
+}
+
+// Multiplies by a finite float, rounding down.
 pub fn Amount.times(self, factor: F64) -> Amount {
+  proved require @is_near_floats(1 << 48)
+
+  claim result.can_double()
+
   other = Amount.of_float(factor)
   if @is_zero() or other.is_zero() { return zero }
   mantissa = Int((i128(@mantissa) * i128(other.mantissa)) >> 52)
@@ -87,6 +117,7 @@ pub fn Amount.times(self, factor: F64) -> Amount {
 // Drops the last bit of a mantissa that has grown one bit too long.
 fn normalized(mantissa: Int, exponent: Int) -> Amount {
   require leading_bit <= mantissa < 4 * leading_bit
+  proved require 0 <= exponent < 1 << 56
 
   if mantissa < 2 * leading_bit { return Amount { mantissa, exponent } }
   Amount { mantissa: mantissa / 2, exponent: exponent + 1 }

@@ -60,3 +60,11 @@ test "sums and products go on past both ends of a float's range" {
   least = Amount.of_float(smallest)
   expect least.times(1.0.ldexp(-76)).times(1.0.ldexp(76)) == least
 }
+
+test "any float can be multiplied by any other" {
+  ends = [smallest, F64.smallest_normal(), 1.0, 1.0.ldexp(1023)]
+  a = Amount.of_float(each(ends))
+  factor = each(ends)
+  (product, one, b) = (a.times(factor), Amount.of_float(1.0), Amount.of_float(factor))
+  expect not is_product_less(product, one, a, b) and not is_product_less(a, b, product, one)
+}

@@ -29,7 +29,7 @@ pub fn unrecorded_step(odds: [F64], seed: u64) -> Int {
 
   var rng = random.new(seed)
   distances = List.filled_by(odds.size, _ => Amount.of_float(exponential(edit rng)))
-  first_possible = odds.find_where(weight => weight > 0.0) else panic("the odds were checked")
+  first_possible = odds.find_where(weight => weight > 0.0) else never
   winner(distances, odds, first_possible)
 }
 
@@ -44,9 +44,7 @@ fn distances_given(odds: [F64], observed: Int, count: Size, seed: u64) -> List<A
   claim every option, distance in result { distance.units() >= exact_weight(odds, option) }
   claim if 0 <= observed < count { result[observed].units() == exact_weight(odds, observed) }
 
-  var total = amount.zero
-  for weight in odds { total = total.plus(Amount.of_float(weight)) }
-
+  total = Amount.sum_of(odds)
   var rng = random.new(seed), distances = List<Amount>()
   winning_time = exponential(edit rng)
   for option in 0..count {

@@ -3,6 +3,9 @@
 
 pub module
 
+must not panic
+must terminate
+
 import random
 
 import ./luck
@@ -205,6 +208,10 @@ fn Replay.roll_all(edit self, new_odds: [List<F64>]) {
 }
 
 fn count_departures<Ending: Owned>(histories: [History<Ending>], step_count: Size) -> List<Int> {
+  proved require every history in histories {
+    if history.departure is some(at) { 0 <= at <= step_count }
+  }
+
   claim result.size == step_count + 1 and counts_departures(result, histories)
 
   var counts = List.filled(step_count + 1, 0)

@@ -1,4 +1,7 @@
 // A parcel was late. Would another route have got it there on time, on that particular day?
+
+must not panic
+
 import sameluck { Record, Replay, Step }
 
 const leg_count = 4
@@ -30,6 +33,8 @@ fn Plan.road(self, leg: Int, last_traffic: Traffic) -> Road {
 
 // The policy: an ordinary simulation, which gets its random outcomes from the replay.
 fn is_on_time(plan: Plan, edit replay: Replay) -> Bool {
+  claim if is_all_traffic(old replay.outcomes) { is_all_traffic(replay.outcomes) }
+
   var minutes = 0, traffic = Traffic.clear
   for leg in 0..leg_count {
     road = plan.road(leg, traffic)
@@ -41,7 +46,13 @@ fn is_on_time(plan: Plan, edit replay: Replay) -> Bool {
   minutes <= deadline_minutes
 }
 
+spec fn is_all_traffic(outcomes: [Int]) -> Bool {
+  every outcome in outcomes { 0 <= outcome < Traffic.all.size }
+}
+
 fn describe(outcomes: [Int]) -> Text {
+  proved require is_all_traffic(outcomes)
+
   outcomes.map(outcome => Traffic.all[outcome].name).join(", ")
 }
 
