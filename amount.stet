@@ -44,6 +44,11 @@ pub spec fn exact(x: F64) -> Int {
   (leading_bit + fraction) * pow2(field - 1 + spare_bits)
 }
 
+// Whether `rounded` is at most `value`, and short of it by at most `roundings` parts in 2^52.
+pub spec fn is_rounded_down(rounded: Int, value: Int, roundings: Int) -> Bool {
+  0 <= (value - rounded) * leading_bit <= roundings * rounded
+}
+
 // Converts a finite float with no rounding. Its sign is ignored, so -0.0 is zero.
 pub fn Amount.of_float(x: F64) -> Amount {
   claim result.units() == exact(x)
@@ -79,21 +84,25 @@ pub fn Amount.plus(self, other: Amount) -> Amount {
   proved require @can_double(), other.can_double()
 
   claim result.units() >= @units() and result.units() >= other.units()
+  claim is_rounded_down(result.units(), @units() + other.units(), 1)
 
   if @is_zero() { return other }
   if other.is_zero() { return self }
   (high, low) = if @exponent >= other.exponent { (self, other) } else { (other, self) }
   gap = high.exponent - low.exponent
-  proof pow2_grows(low.exponent, high.exponent)
-  normalized(high.mantissa + if gap > 52 { 0 } else { low.mantissa >> gap }, high.exponent)
+  aligned = if gap > 52 { 0 } else { low.mantissa >> gap }
+  proof aligning_rounds_down(low, high, aligned)
+  normalized(high.mantissa + aligned, high.exponent)
 }
 
-// Adds up finite floats, without their signs.
+// Adds up finite floats, without their signs, rounding down once for each.
 pub fn Amount.sum_of(floats: [F64]) -> Amount {
+  claim is_rounded_down(result.units(), floats.sum(x => exact(x)), floats.size)
   claim result.is_near_floats(floats.size)
 
   var total = zero
   for at, x in floats {
+    invariant is_rounded_down(total.units(), floats[..at].sum(x => exact(x)), at)
     invariant total.is_near_floats(at)
 
     total = total.plus(Amount.of_float(x))
@@ -106,18 +115,30 @@ pub fn Amount.sum_of(floats: [F64]) -> Amount {
 pub fn Amount.times(self, factor: F64) -> Amount {
   proved require @is_near_floats(1 << 48)
 
+  claim is_rounded_down(result.units() * pow2(bits_below_one), @units() * exact(factor), 1)
   claim result.can_double()
 
   other = Amount.of_float(factor)
   if @is_zero() or other.is_zero() { return zero }
   mantissa = Int((i128(@mantissa) * i128(other.mantissa)) >> 52)
-  normalized(mantissa, @exponent + other.exponent + 52 - bits_below_one)
+  exponent = @exponent + other.exponent + 52 - bits_below_one
+  proof {
+    product_in_units(self, other)
+    shift_rounds_down(@mantissa * other.mantissa, @exponent + other.exponent, 52, mantissa)
+    pow2_of_sum(exponent, bits_below_one)
+  }
+
+  normalized(mantissa, exponent)
 }
 
 // Drops the last bit of a mantissa that has grown one bit too long.
 fn normalized(mantissa: Int, exponent: Int) -> Amount {
   require leading_bit <= mantissa < 4 * leading_bit
   proved require 0 <= exponent < 1 << 56
+
+  // The result will do for any value that had been rounded down to this mantissa.
+  claim is_rounded_down(result.units(), mantissa * pow2(exponent), 1)
+  claim is_rounded_down(result.units(), (mantissa + 1) * pow2(exponent), 1)
 
   if mantissa < 2 * leading_bit { return Amount { mantissa, exponent } }
   Amount { mantissa: mantissa / 2, exponent: exponent + 1 }
@@ -154,6 +175,30 @@ proof fn product_in_units(a: Amount, b: Amount) {
   claim is_mantissa_product(a.mantissa * b.mantissa)
 
   pow2_of_sum(a.exponent, b.exponent)
+}
+
+proof fn shift_rounds_down(mantissa: Int, exponent: Int, gap: Int, shifted: Int) {
+  require mantissa >= 0, exponent >= 0, gap >= 0, shifted == mantissa / pow2(gap)
+
+  claim shifted * pow2(exponent + gap) <= mantissa * pow2(exponent)
+  claim mantissa * pow2(exponent) <= (shifted + 1) * pow2(exponent + gap)
+
+  pow2_of_sum(exponent, gap)
+}
+
+proof fn aligning_rounds_down(low: Amount, high: Amount, aligned: Int) {
+  spec gap = high.exponent - low.exponent
+
+  require gap >= 0, high.mantissa > 0
+  require aligned == if gap > 52 { 0 } else { low.mantissa >> gap }
+
+  claim aligned * pow2(high.exponent) <= low.units() <= (aligned + 1) * pow2(high.exponent)
+  claim low.units() <= (high.mantissa + aligned) / 2 * 2 * pow2(high.exponent)
+
+  if gap > 52 { pow2_grows(53, gap) }
+  pow2_is_shift(gap)
+  prove aligned == low.mantissa / pow2(gap) by { cases gap > 52 }
+  shift_rounds_down(low.mantissa, low.exponent, gap, aligned)
 }
 
 proof fn compare_scaled(left: Int, m: Int, right: Int, n: Int) {

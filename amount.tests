@@ -53,6 +53,12 @@ test "sums and products agree with floats" (a: u32, b: u32, shift: i8) {
   expect is_rounded_down_from(Amount.of_float(x).times(y).to_float(), x * y)
 }
 
+test "a sum counts every one of its floats" {
+  count = each(0, 1, 5, 1000)
+  expect Amount.sum_of(List.filled_by(count, at => F64(at + 1))).to_float()
+    == F64(count * (count + 1) / 2)
+}
+
 test "sums and products go on past both ends of a float's range" {
   largest = Amount.of_float(F64.max_value())
   expect largest.plus(largest).times(0.5) == largest
