@@ -1,0 +1,20 @@
+// Names each number that a generator will give, so that claims can say which one is used where.
+import random { Rng }
+
+// The number that `next` returns after `count` earlier calls.
+pub spec fn nth_number(rng: Rng, count: Int) -> u64 { step(advanced(rng, count)).0 }
+
+// The generator after `count` calls of `next`.
+pub spec fn advanced(rng: Rng, count: Int) -> Rng {
+  if count <= 0 { rng } else { step(advanced(rng, count - 1)).1 }
+}
+
+// A claim can't make a call that edits its argument, so this makes it on a copy.
+fn step(rng: Rng) -> (u64, Rng) {
+  claim never panics
+  claim terminates
+
+  var after = copy rng
+  number = after.next()
+  (number, after)
+}
