@@ -1,6 +1,6 @@
 // Laws about several calls. This file is only here for its proofs, and users can't import it.
 import ./amount
-import ./odds { can_roll }
+import ./odds { can_roll, has_improved }
 import ./sameluck { Draws, Record, Refusal, Replay, Report, Step }
 
 // Unchanged odds are never refused, and reproduce the record exactly, whatever luck is drawn.
@@ -54,6 +54,46 @@ pub fn luck_ignores_the_policy(
   _ = first.roll(one)
   _ = second.roll(other)
   first.roll(next) == second.roll(next)
+}
+
+// Two policies meet the same luck at every step, whatever each rolled or had refused before it.
+// They only get different outcomes there if the second's odds improved relative to the first's.
+pub fn policies_meet_the_same_luck(
+  record: Record,
+  one_past: [List<F64>],
+  other_past: [List<F64>],
+  one_odds: [F64],
+  other_odds: [F64],
+  draw: Int,
+  seed: Int,
+) -> ProofOnly<Bool> {
+  spec at = one_past.count(odds => can_roll(odds))
+  spec is_same_step = at == other_past.count(odds => can_roll(odds))
+
+  claim if is_same_step and can_roll(one_odds) and can_roll(other_odds) { succeeds and result }
+
+  var first = after_rolling(record, one_past, draw, seed)
+  var second = after_rolling(record, other_past, draw, seed)
+  one = first.roll(one_odds)
+  other = second.roll(other_odds)
+  proof if is_same_step {
+    sameluck.fated_outcomes_agree(one, one_odds, other, other_odds, record.steps, at, draw, seed)
+  }
+
+  proof_only(one == other or has_improved(other, one, one_odds, other_odds))
+}
+
+// Any replay that a policy can reach, by rolling good odds and bad.
+fn after_rolling(record: Record, past: [List<F64>], draw: Int, seed: Int) -> Replay {
+  claim identical(result.record.steps, record.steps) and result.has_luck(draw, seed)
+  claim result.outcomes.size == past.count(odds => can_roll(odds))
+
+  var replay = record.replay(draw, seed)
+  for odds in past {
+    _ = replay.roll(odds) catch _ { continue }
+  }
+
+  replay
 }
 
 // A function that takes a closure is only proved for those that it's passed, so this passes it any.

@@ -12,6 +12,7 @@ import ./luck
 import ./odds {
   can_roll, fault_in_observation, fault_in_odds, has_improved, has_only_weights, is_possible,
 }
+import ./sequence { advanced, nth_number }
 
 // One random event that was observed. `odds` has a weight for each option, and needn't add up to 1.
 // `outcome` is the position of the option that came up, counting from 0.
@@ -60,14 +61,28 @@ pub type Replay {
   pub readonly record: read Record,
   pub readonly outcomes: List<Int>,  // What has been rolled so far.
   step_seeds: random.Rng,
+  draw: ProofOnly<Int>,
+  seed: ProofOnly<Int>,
 }
+  // Whatever has been rolled, each step has used exactly one of this draw's numbers.
+  claim identical(@step_seeds, advanced(random.stream(@seed, @draw), @outcomes.size))
+
+// Whether it was started with this draw and seed.
+pub spec fn Replay.has_luck(self, draw: Int, seed: Int) -> Bool { @draw == draw and @seed == seed }
 
 // Starts an alternative history. Each `draw` of a seed is an independent guess at the hidden luck,
 // and the same two numbers always give the same luck, whatever odds are rolled with it.
 pub fn Record.replay(self, draw: Int, seed: Int = 0) -> Replay {
   claim identical(result.record.steps, @steps) and result.outcomes.is_empty()
+  claim result.has_luck(draw, seed)
 
-  Replay { record: self, outcomes: [], step_seeds: random.stream(seed, draw) }
+  Replay {
+    record: self,
+    outcomes: [],
+    step_seeds: random.stream(seed, draw),
+    draw: proof_only(draw),
+    seed: proof_only(seed),
+  }
 }
 
 // Takes the next step under these odds, and returns its outcome. Options are matched with the
@@ -84,6 +99,8 @@ pub fn Replay.roll(edit self, odds: [F64]) -> Int fails Refusal {
   }
 
   claim if succeeds and at < @record.steps.size { @record.steps[at].allows(result, odds) }
+  claim @has_luck(old @draw, old @seed)
+  claim if succeeds { is_fated(result, odds, @record.steps, at, @draw, @seed) }
 
   if fault_in_odds(odds) is some(reason) { fail Refusal { step: @outcomes.size, reason } }
 
@@ -220,6 +237,46 @@ fn count_departures<Ending: Owned>(histories: [History<Ending>], step_count: Siz
   }
 
   counts
+}
+
+// Whether `outcome` is what these odds give at step `at` of a draw. Nothing that was rolled earlier
+// has a say in it.
+pub spec fn is_fated(
+  outcome: Int,
+  odds: [F64],
+  steps: [Step],
+  at: Int,
+  draw: Int,
+  seed: Int,
+) -> Bool {
+  step_seed = nth_number(random.stream(seed, draw), at)
+  step = steps.get(at) else return luck.wins_race(outcome, odds, [], none, step_seed)
+  luck.wins_race(outcome, odds, step.odds, step.outcome, step_seed)
+}
+
+// With the luck of one step, an outcome only gives way to one whose odds improved relative to it.
+internal proof fn fated_outcomes_agree(
+  one: Int,
+  one_odds: [F64],
+  other: Int,
+  other_odds: [F64],
+  steps: [Step],
+  at: Int,
+  draw: Int,
+  seed: Int,
+) {
+  require has_only_weights(one_odds), has_only_weights(other_odds)
+  require is_fated(one, one_odds, steps, at, draw, seed)
+  require is_fated(other, other_odds, steps, at, draw, seed)
+
+  claim one == other or has_improved(other, one, one_odds, other_odds)
+
+  step_seed = nth_number(random.stream(seed, draw), at)
+  if steps.get(at) is some(step) {
+    luck.winners_agree(one, one_odds, other, other_odds, step.odds, step.outcome, step_seed)
+  } else {
+    luck.winners_agree(one, one_odds, other, other_odds, [], none, step_seed)
+  }
 }
 
 // Whether each step has an outcome that its new odds make possible, and that the record allows.
