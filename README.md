@@ -65,11 +65,13 @@ These hold for all weights, however large or small, since odds are compared with
 - No roll gives an outcome whose new weight is zero, and valid odds are never refused.
 - A record is accepted exactly when each of its steps could have happened. Otherwise the refusal names the first that couldn't.
 - With one draw and seed, every policy meets the same luck at every step, in the record or past its end, whatever it rolled or had refused earlier. The same odds give the same outcome there, and other odds only switch it to one whose odds improved relative to it.
-- Each history's departure is right, and a report's `changed_count` and `departure_counts` are right for its histories. That's proved for any policy whose endings are Ints, and the same code serves other types.
+- `what_if` calls your policy once for each draw, on that draw's own replay, and reports exactly what it rolled and returned, or passes on its first failure. `what_if_odds` rolls its table with the same luck.
+- Each history's departure is right, and a report's `changed_count` and `departure_counts` are right for its histories.
 - No call panics or loops forever, unless your own policy or `ending_of` does, you ask for no draws, or memory runs out.
+
+The rules about reports are proved for any policy whose endings are Ints and whose failures are Refusals. The same code serves other types.
 
 ## What's only tested
 - That alternatives come up with the right frequencies. The tests compare them with chances worked out by hand, and with a plain version that draws Gumbel scores until they agree with the record.
 - That steps, draws and seeds are independent.
-- That `what_if` gives each draw its own replay, and reports what your policy rolled and returned.
 - The reason in a refusal, and `change_rate()`.

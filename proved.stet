@@ -116,3 +116,38 @@ pub fn under_any_table(
 ) -> Report<Int> {
   record.what_if_odds(new_odds, ending_of, draws, seed)
 }
+
+// `what_if` calls any policy once for each draw, in order, on that draw's own untouched replay. Its
+// histories are exactly what those calls rolled and returned. If a call fails, it stops and passes
+// that failure on, and it has no failures of its own.
+pub fn what_if_reports_each_call(
+  record: Record,
+  actual_ending: Int,
+  policy: fn(edit Replay) -> Int fails Refusal,
+  draws: Draws,
+  seed: Int,
+) -> Bool {
+  claim result
+
+  var calls = List<(List<Int>, Int)>(), failure: Refusal? = none
+  report = record.what_if(actual_ending, (edit replay) => {
+    // This is part of the law, and not a step toward it. It says what each call is given.
+    prove failure is none
+      and identical(replay.record.steps, record.steps)
+      and replay.has_luck(calls.size, seed)
+      and replay.outcomes.is_empty()
+
+    ending = policy(edit replay) catch e {
+      failure = e
+      fail e
+    }
+
+    calls.push((replay.outcomes, ending))
+    ending
+  }, draws, seed) catch e {
+    return failure == e
+  }
+
+  reported = report.histories.map(history => (history.outcomes, history.ending))
+  failure is none and calls.size == draws and reported == calls
+}

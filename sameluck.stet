@@ -194,9 +194,22 @@ pub fn Record.what_if_odds<Ending: Owned + Equal>(
   seed: Int = 0,
 ) -> Report<Ending> fails Refusal {
   claim succeeds == every odds in new_odds { can_roll(odds) }
+  claim if fails Refusal { step, .. } { step == new_odds.find_where(odds => not can_roll(odds)) }
   claim if succeeds {
     result.histories.size == draws
       and every history in result.histories { obeys_odds(history.outcomes, new_odds, @steps) }
+  }
+
+  claim if succeeds {
+    every draw, history in result.histories {
+      are_fated(history.outcomes, new_odds, @steps, draw, seed)
+    }
+  }
+
+  claim if succeeds {
+    has_true_departures(result.histories, @steps)
+      and result.departure_counts.size == @steps.size + 1
+      and counts_departures(result.departure_counts, result.histories)
   }
 
   claim if succeeds {
@@ -220,6 +233,9 @@ fn Replay.roll_all(edit self, new_odds: [List<F64>]) {
 
   claim succeeds == every odds in new_odds { can_roll(odds) }
   claim if succeeds { obeys_odds(@outcomes, new_odds, (old self).record.steps) }
+  claim if succeeds {
+    are_fated(@outcomes, new_odds, (old self).record.steps, old @draw, old @seed)
+  }
 
   for odds in new_odds { _ = @roll(odds) }
 }
@@ -252,6 +268,17 @@ pub spec fn is_fated(
   step_seed = nth_number(random.stream(seed, draw), at)
   step = steps.get(at) else return luck.wins_race(outcome, odds, [], none, step_seed)
   luck.wins_race(outcome, odds, step.odds, step.outcome, step_seed)
+}
+
+pub spec fn are_fated(
+  outcomes: [Int],
+  new_odds: [List<F64>],
+  steps: [Step],
+  draw: Int,
+  seed: Int,
+) -> Bool {
+  outcomes.size == new_odds.size
+    and every at, outcome in outcomes { is_fated(outcome, new_odds[at], steps, at, draw, seed) }
 }
 
 // With the luck of one step, an outcome only gives way to one whose odds improved relative to it.
