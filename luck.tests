@@ -1,8 +1,8 @@
 const draws = 4000
 
-// How often each of four options comes up, over many seeds.
+// How often each option comes up, over many seeds.
 fn shares(recorded: [F64], observed: Int, new_odds: [F64]) -> List<F64> {
-  var counts = List.filled(4, 0)
+  var counts = List.filled(max(recorded.size, new_odds.size), 0)
   for seed in 0..draws {
     counts[replay_step(recorded, observed, new_odds, u64(seed))] += 1
   }
@@ -55,7 +55,7 @@ test "a freak outcome stays if its odds do, and goes half of the time if they ha
 // The method as it's usually told: draw Gumbel scores until they agree with what was observed.
 fn plain_replay(recorded: [F64], observed: Int, new_odds: [F64], edit rng: random.Rng) -> Int {
   loop {
-    scores = List.filled_by(4, _ => -(-rng.float().ln()).ln())
+    scores = List.filled_by(max(recorded.size, new_odds.size), _ => -(-rng.float().ln()).ln())
     if highest(scores, recorded) == observed { return highest(scores, new_odds) }
   }
 }
@@ -69,12 +69,8 @@ fn highest(scores: [F64], odds: [F64]) -> Int {
   best
 }
 
-test "outcomes come up as often as among Gumbel scores that agree with the record" {
-  recorded = each([0.1, 0.2, 0.3, 0.4], [5.0, 1.0, 0.0, 2.0])
-  new_odds = each([0.4, 0.3, 0.2, 0.1], [0.0, 1.0, 6.0, 2.0], [1.0, 1.0, 1.0, 1.0])
-  observed = each(0, 1, 3)
-
-  var rng = random.new(-1), counts = List.filled(4, 0)
+fn expect_plain_shares(recorded: [F64], observed: Int, new_odds: [F64]) {
+  var rng = random.new(-1), counts = List.filled(max(recorded.size, new_odds.size), 0)
   for _ in 0..draws {
     counts[plain_replay(recorded, observed, new_odds, edit rng)] += 1
   }
@@ -85,6 +81,50 @@ test "outcomes come up as often as among Gumbel scores that agree with the recor
     mean = (share + plain_share) / 2.0
     expect (share - plain_share).abs() <= 4.0 * (2.0 * mean * (1.0 - mean) / F64(draws)).sqrt()
   }
+}
+
+test "outcomes come up as often as among Gumbel scores that agree with the record" {
+  recorded = each([0.1, 0.2, 0.3, 0.4], [5.0, 1.0, 0.0, 2.0])
+  new_odds = each([0.4, 0.3, 0.2, 0.1], [0.0, 1.0, 6.0, 2.0], [1.0, 1.0, 1.0, 1.0])
+  expect_plain_shares(recorded, each(0, 1, 3), new_odds)
+}
+
+test "they do with a dozen options too, and if the new odds list fewer or more" {
+  recorded = [3.0, 1.0, 0.0, 2.0, 1.0, 4.0, 1.0, 0.5, 2.0, 6.0, 0.0, 5.0]
+  new_odds = List.filled_by(each(7, 12, 16), option => F64(1 + option * 5 % 7))
+  expect_plain_shares(recorded, each(0, 5, 11), new_odds)
+}
+
+test "a new option that weighs as much as all of the old ones wins half of the time" {
+  count = each(5, 9, 70, 300)
+
+  // One option has half of the old weight, so a total that left it out would show.
+  var recorded = List.filled(count, 1.0)
+  recorded[each(0, count / 2, count - 1)] = F64(count - 1)
+  expect is_share_near(shares(recorded, 1, recorded + [recorded.sum()])[count], 0.5)
+}
+
+test "each of many options has luck of its own" {
+  count = 300
+  is_recorded = each(true, false)
+  even = List.filled(count, 1.0)
+  var counts = List.filled(count, 0)
+  for seed in 0..u64(draws) {
+    // In the recorded step, the option that was observed is left off the new odds.
+    outcome = if is_recorded {
+      replay_step(even + [1.0], count, even, seed)
+    } else {
+      unrecorded_step(even, seed)
+    }
+
+    counts[outcome] += 1
+  }
+
+  // Pearson's statistic has a mean of count - 1, and twice that variance.
+  mean = F64(draws) / F64(count)
+  pearson = counts.sum(n => (F64(n) - mean).powi(2) / mean)
+  expect (pearson - F64(count - 1)).abs() <= 4.0 * F64(2 * (count - 1)).sqrt()
+  expect not counts.has(0)
 }
 
 test "averaged over what might have been observed, outcomes follow the new odds" {
