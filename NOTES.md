@@ -24,4 +24,5 @@
   observed outcome stays.
 - Only the outcomes decide a departure. A policy whose decisions differ but whose outcomes don't has
   none, though its ending may change.
+- A seed has 2^62 different draws. Two whose numbers differ by a multiple of that share their luck.
 - Asking for no draws is the caller's mistake, and panics.

@@ -70,8 +70,8 @@ pub type Replay {
 // Whether it was started with this draw and seed.
 pub spec fn Replay.has_luck(self, draw: Int, seed: Int) -> Bool { @draw == draw and @seed == seed }
 
-// Starts an alternative history. Each `draw` of a seed is an independent guess at the hidden luck,
-// and the same two numbers always give the same luck, whatever odds are rolled with it.
+// Starts an alternative history. Each of a seed's 2^62 draws is an independent guess at the hidden
+// luck, and the same two numbers always give the same luck, whatever odds are rolled with it.
 pub fn Record.replay(self, draw: Int, seed: Int = 0) -> Replay {
   claim identical(result.record.steps, @steps) and result.outcomes.is_empty()
   claim result.has_luck(draw, seed)

@@ -1,0 +1,85 @@
+// Fair luck over long records, many draws and all of a seed's bits. These tests only use what's
+// true of any fair luck, so they needn't change if it's drawn differently.
+import sameluck { Record, Step }
+
+// Every step came up 0 at even odds.
+fn zeros(count: Size) -> Record {
+  Record(List.filled(count, Step { odds: [1.0, 1.0], outcome: 0 }))
+}
+
+// Odds that make each step a fair toss, in a record of zeros and past its end.
+fn fair_odds(record: Record, count: Size) -> List<List<F64>> {
+  List.filled_by(count, at => [1.0, if at < record.steps.size { 3.0 } else { 1.0 }])
+}
+
+fn tosses(record: Record, count: Size, draw: Int, seed: Int) -> List<Int> {
+  var replay = record.replay(draw, seed)
+  fair_odds(record, count).map(odds => replay.roll(odds))
+}
+
+fn histories(record: Record, count: Size, draws: Int, seed: Int) -> List<List<Int>> {
+  report = record.what_if_odds(fair_odds(record, count), _ => 0, draws, seed)
+  report.histories.map(history => history.outcomes)
+}
+
+// Allows five standard errors, since a test here may make thousands of these comparisons.
+fn is_about_half(count: Int, tries: Int) -> Bool { (2 * count - tries).pow(2) <= 25 * tries }
+
+// Whether some run of 64 tosses comes twice. By chance, that takes billions of tosses.
+fn has_repeat(outcomes: [Int]) -> Bool {
+  var seen = Set<u64>(), run: u64 = 0
+  for at, outcome in outcomes {
+    run = (run <<% 1) | u64(outcome)
+    if at < 63 { continue }
+    if seen.has(run) { return true }
+    seen.add(run)
+  }
+
+  false
+}
+
+test "each step is fair, and independent of every other" {
+  (steps, draws) = (100, 1000)
+  drawn = histories(zeros(steps / 2), steps, draws, 0)
+  for at in 0..steps {
+    expect is_about_half(drawn.sum(outcomes => outcomes[at]), draws)
+    for earlier in 0..at {
+      expect is_about_half(drawn.count(outcomes => outcomes[at] == outcomes[earlier]), draws)
+    }
+  }
+}
+
+test "luck stays fair through a long history, and repeats neither in it nor in another draw" {
+  steps = 70_000
+  outcomes = histories(zeros(each(0, steps)), steps, 2, 0).flat_map(history => history)
+  expect outcomes.chunks(1000).all(chunk => is_about_half(chunk.sum(), 1000))
+  expect not has_repeat(outcomes)
+}
+
+test "luck stays fair through many draws, and doesn't repeat" {
+  outcomes = histories(zeros(each(0, 1)), 1, 140_000, 0).map(history => history[0])
+  expect outcomes.chunks(1000).all(chunk => is_about_half(chunk.sum(), 1000))
+  expect not has_repeat(outcomes)
+}
+
+// The number, and each that differs from it in one of its lowest `bits`.
+fn neighbors(number: Int, bits: Int) -> List<Int> {
+  [number] + List.filled_by(bits, bit => number ^ (1 <<% bit))
+}
+
+test "every bit of the seed counts" (seed: Int) {
+  record = zeros(32)
+  seeds = neighbors(seed, 64)
+  expect not has_repeat(seeds.flat_map(other => tosses(record, 64, 0, other)))
+  expect not has_repeat(seeds.flat_map(other => histories(record, 64, 1, other)[0]))
+}
+
+test "a seed's negative is another seed" {
+  expect tosses(zeros(32), 64, 0, 7) != tosses(zeros(32), 64, 0, -7)
+}
+
+// A seed has 2^62 draws, as NOTES.md says.
+test "every bit of the draw counts" (draw: Int, seed: Int) {
+  record = zeros(32)
+  expect not has_repeat(neighbors(draw, 62).flat_map(other => tosses(record, 64, other, seed)))
+}
