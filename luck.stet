@@ -124,7 +124,7 @@ fn winner(distances: [Amount], odds: [F64], favorite: Int) -> Int {
 }
 
 // Turns random bits into an exponential number with a mean of 1. It's from 2^-53 to 37, and so is
-// never zero.
+// never zero. Only fairness needs that, and tests check it, since the prover can't follow `ln`.
 fn exponential(bits: u64) -> F64 {
   claim never panics
   claim terminates

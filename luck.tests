@@ -146,3 +146,13 @@ test "a step that was never observed follows its odds" {
     expect is_share_near(F64(counts[option]) / F64(draws), chance)
   }
 }
+
+test "an exponential number is exceeded with the chance that its bits spell" (bits: u64) {
+  expect (-exponential(bits)).exp().is_near(F64(bits).ldexp(-64), 2.0 * F64.epsilon())
+  expect 1e-16 <= exponential(bits) <= 37.0
+}
+
+test "exponential numbers reach a chance of 2^-53 at both ends" {
+  expect exponential(0).is_near(53.0 * 2.0.ln(), 1e-13)
+  expect exponential(u64.max_value()).is_near(1.0.ldexp(-53), 1e-30)
+}

@@ -83,3 +83,45 @@ test "every bit of the draw counts" (draw: Int, seed: Int) {
   record = zeros(32)
   expect not has_repeat(neighbors(draw, 62).flat_map(other => tosses(record, 64, other, seed)))
 }
+
+// Four standard errors of a rare count are four of its square roots.
+fn is_rare_count_near(count: Int, mean: F64) -> Bool {
+  (F64(count) - mean).abs() <= 4.0 * mean.sqrt()
+}
+
+test "an outcome with a chance of one in 5,000 comes up that often" {
+  (recorded, new_odds, rare) = each<(List<F64>, List<F64>, Int)>(
+    ([], [4999.0, 1.0], 1),                   // Nothing was observed.
+    ([1.0], [4999.0, 1.0], 1),                // It's a new option.
+    ([5000.0, 5000.0], [4999.0, 5001.0], 1),  // Its odds are a little better.
+    ([1.0, 1.0], [1.0, 9999.0], 0),           // It was observed, and its odds are far worse.
+  )
+
+  record = if recorded.is_empty() {
+    Record([])
+  } else {
+    Record([Step { odds: recorded, outcome: 0 }])
+  }
+
+  report = record.what_if(false, (edit replay) => replay.roll(new_odds) == rare, 400_000)
+  expect is_rare_count_near(report.changed_count, 80.0)
+}
+
+// The weight at which option 1 starts to beat a weight of 1, to about 12 digits. It shows how fine
+// a step's luck is, without the trillions of draws that it would take to count outcomes so rare.
+fn turning_point(record: Record, draw: Int) -> F64 {
+  var low = 1e-20, high = 1e20
+  for _ in 0..46 {
+    middle = (low * high).sqrt()
+    var replay = record.replay(draw)
+    if replay.roll([1.0, middle]) == 1 { high = middle } else { low = middle }
+  }
+
+  high
+}
+
+test "no two draws turn at the same odds" {
+  record = zeros(each(0, 1))
+  points = List.filled_by(5000, draw => turning_point(record, draw).bits())
+  expect Set.of(points).size == points.size
+}
