@@ -102,6 +102,7 @@ pub fn Amount.sum_of(floats: [F64]) -> Amount {
 
   var total = zero
   for at, x in floats {
+    // No earlier total was larger, so each rounding so far lost at most one part in 2^52 of this.
     invariant is_rounded_down(total.units(), floats[..at].sum(x => exact(x)), at)
     invariant total.is_near_floats(at)
 
@@ -182,8 +183,6 @@ proof fn shift_rounds_down(mantissa: Int, exponent: Int, gap: Int, shifted: Int)
 
   claim shifted * pow2(exponent + gap) <= mantissa * pow2(exponent)
   claim mantissa * pow2(exponent) <= (shifted + 1) * pow2(exponent + gap)
-
-  pow2_of_sum(exponent, gap)
 }
 
 proof fn aligning_rounds_down(low: Amount, high: Amount, aligned: Int) {
@@ -195,9 +194,7 @@ proof fn aligning_rounds_down(low: Amount, high: Amount, aligned: Int) {
   claim aligned * pow2(high.exponent) <= low.units() <= (aligned + 1) * pow2(high.exponent)
   claim low.units() <= (high.mantissa + aligned) / 2 * 2 * pow2(high.exponent)
 
-  if gap > 52 { pow2_grows(53, gap) }
   pow2_is_shift(gap)
-  prove aligned == low.mantissa / pow2(gap) by { cases gap > 52 }
   shift_rounds_down(low.mantissa, low.exponent, gap, aligned)
 }
 
@@ -218,7 +215,6 @@ proof fn compare_scaled(left: Int, m: Int, right: Int, n: Int) {
 
   // The side whose exponent is higher by two is scaled at least four times as much.
   low = min(m, n)
-  pow2_of_sum(low, 2)
   if max(m, n) >= low + 2 { pow2_grows(low + 2, max(m, n)) }
 }
 

@@ -9,7 +9,6 @@ pub fn replay_unchanged(record: Record, draw: Int, seed: Int) -> Bool {
 
   var replay = record.replay(draw, seed)
   for at, step in record.steps {
-    invariant identical(replay.record.steps, record.steps)
     invariant replay.outcomes == record.outcomes()[..at]
 
     _ = replay.roll(step.odds)
