@@ -17,6 +17,8 @@
 6. The luck is fixed: with one seed, every policy that I try meets the same luck.
 7. The first points of departure and the count of changed endings are true of the histories that
    I'm given.
+8. Each history is what my policy rolled and returned with that draw's luck.
+9. No record or odds that I pass can make a call panic or hang.
 
 ## Other rules
 - A roll that's refused changes nothing and uses up no luck, so a policy may catch it and go on.

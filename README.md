@@ -67,11 +67,19 @@ These hold for all weights, however large or small, since odds are compared with
 - With one draw and seed, every policy meets the same luck at every step, in the record or past its end, whatever it rolled or had refused earlier. The same odds give the same outcome there, and other odds only switch it to one whose odds improved relative to it.
 - `what_if` calls your policy once for each draw, on that draw's own replay, and reports exactly what it rolled and returned, or passes on its first failure. `what_if_odds` rolls its table with the same luck.
 - Each history's departure is right, and a report's `changed_count` and `departure_counts` are right for its histories.
-- No call panics or loops forever, unless your own policy or `ending_of` does, you ask for no draws, or memory runs out.
+- No call panics or loops forever, unless your own policy or `ending_of` does, `draws` is out of range, or memory runs out.
 
 The rules about reports are proved for any policy whose endings are Ints and whose failures are Refusals. The same code serves other types.
 
+**The proofs stop short of probability.** They show that each step and each option uses its own number from the generator for that draw and seed, that the total weight counts every option, and that each sum and product of weights loses at most one part in 2^52. They don't show that the generator's numbers are random, or that the formula turns them into fair Gumbel scores.
+
+## What's checked at run time
+Only that `draws` is from 1 to 2^56, where your program passes it.
+
 ## What's only tested
-- That alternatives come up with the right frequencies. The tests compare them with chances worked out by hand, and with a plain version that draws Gumbel scores until they agree with the record.
-- That steps, draws and seeds are independent.
+- That alternatives come up with the right frequencies. The tests compare them with chances worked out by hand, and with a plain version that draws Gumbel scores until they agree with the record. In separate cases, they reach 100,000 options, 70,000 steps and an outcome with a chance of one in a million.
+- That steps, options, draws and seeds are independent, that luck doesn't repeat, and that every bit of a seed counts.
+- The range and the precision of the exponential numbers that scores are made from. No proof relies on either.
 - The reason in a refusal, and `change_rate()`.
+
+`stet prove --thorough` checks the proofs, and `stet test --thorough --scripts` runs the tests, with the largest cases in [test/large.stet](test/large.stet).
