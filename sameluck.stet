@@ -12,7 +12,7 @@ import ./luck
 import ./odds {
   can_roll, fault_in_observation, fault_in_odds, has_improved, has_only_weights, is_possible,
 }
-import ./sequence { advanced, nth_number }
+import ./sequence { advanced, nth_number, stream }
 
 // One random event that was observed. `odds` has a weight for each option, and needn't add up to 1.
 // `outcome` is the position of the option that came up, counting from 0.
@@ -65,7 +65,7 @@ pub type Replay {
   seed: ProofOnly<Int>,
 }
   // Whatever has been rolled, each step has used exactly one of this draw's numbers.
-  claim identical(@step_seeds, advanced(random.stream(@seed, @draw), @outcomes.size))
+  claim identical(@step_seeds, advanced(stream(@seed, @draw), @outcomes.size))
 
 // Whether it was started with this draw and seed.
 pub spec fn Replay.has_luck(self, draw: Int, seed: Int) -> Bool { @draw == draw and @seed == seed }
@@ -265,7 +265,7 @@ pub spec fn is_fated(
   draw: Int,
   seed: Int,
 ) -> Bool {
-  step_seed = nth_number(random.stream(seed, draw), at)
+  step_seed = nth_number(stream(seed, draw), at)
   step = steps.get(at) else return luck.wins_race(outcome, odds, [], none, step_seed)
   luck.wins_race(outcome, odds, step.odds, step.outcome, step_seed)
 }
@@ -298,7 +298,7 @@ internal proof fn fated_outcomes_agree(
 
   claim one == other or has_improved(other, one, one_odds, other_odds)
 
-  step_seed = nth_number(random.stream(seed, draw), at)
+  step_seed = nth_number(stream(seed, draw), at)
   if steps.get(at) is some(step) {
     luck.winners_agree(one, one_odds, other, other_odds, step.odds, step.outcome, step_seed)
   } else {

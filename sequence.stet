@@ -18,3 +18,12 @@ fn step(rng: Rng) -> (u64, Rng) {
   number = after.next()
   (number, after)
 }
+
+// `random.stream` is inline, so each claim that named it would have to prove its state valid again,
+// which is slow.
+pub fn stream(seed: Int, index: Int) -> Rng {
+  claim never panics
+  claim terminates
+
+  random.stream(seed, index)
+}
