@@ -32,7 +32,11 @@ pub fn success_survives_better_odds(failure: F64, success: F64, better: F64, dra
 
   claim succeeds and result
 
-  proof amount.exact_keeps_order(success, better)
+  // The odds of failure against success haven't improved. Saying so saves a long search.
+  prove not has_improved(0, 1, [failure, success], [failure, better]) by {
+    amount.exact_keeps_order(success, better)
+  }
+
   record = Record([Step { odds: [failure, success], outcome: 1 }])
   var replay = record.replay(draw)
   replay.roll([failure, better]) == 1
