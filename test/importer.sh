@@ -1,0 +1,23 @@
+#!/bin/sh
+# Adds the package to a new project, as a user would, and releases programs that call it. A release
+# checks generic code again for the caller's own types, which nothing inside this project shows.
+set -eu
+
+package=$PWD
+scratch=$(mktemp -d)
+trap 'rm -rf "$scratch"' EXIT
+
+cd "$scratch"
+stet new importer tool empty
+cd importer
+stet add "$package" local/sameluck
+
+# Prints README.md's block of code in this language.
+readme_block() {
+  sed -n "/^\`\`\`$1\$/,/^\`\`\`\$/p" "$package/README.md" | sed '1d;$d'
+}
+
+readme_block stet > src/main.stet
+stet release
+out/main > printed.txt
+readme_block text | diff - printed.txt
