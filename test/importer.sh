@@ -21,3 +21,12 @@ readme_block stet > src/main.stet
 stet release
 out/main > printed.txt
 readme_block text | diff - printed.txt
+
+# Releases a program from this project, which imports the package by its shorter name.
+release() {
+  sed 's|^import sameluck|import local/sameluck|' "$package/$1" > src/main.stet
+  stet release
+}
+
+release test/importer/endings.stet
+out/main | tail -n 1 | grep -x true
