@@ -180,7 +180,7 @@ pub fn Record.what_if<Ending: Owned + Equal, E>(
   }
 
   changed_count = histories.count(history => history.ending != actual_ending)
-  departure_counts = count_departures(histories, @steps.size)
+  departure_counts = count_departures(histories.map(history => history.departure), @steps.size)
   Report { histories, changed_count, departure_counts }
 }
 
@@ -240,16 +240,19 @@ fn Replay.roll_all(edit self, new_odds: [List<F64>]) {
   for odds in new_odds { _ = @roll(odds) }
 }
 
-fn count_departures<Ending: Owned>(histories: [History<Ending>], step_count: Size) -> List<Int> {
-  proved require every history in histories {
-    if history.departure is some(at) { 0 <= at <= step_count }
+// This isn't generic, since a user's release would have to prove its index again for each type of
+// ending, and would fail to.
+fn count_departures(departures: [Int?], step_count: Size) -> List<Int> {
+  proved require every departure in departures {
+    if departure is some(at) { 0 <= at <= step_count }
   }
 
-  claim result.size == step_count + 1 and counts_departures(result, histories)
+  claim result.size == step_count + 1
+  claim every at, count in result { count == departures.count(departure => departure == at) }
 
   var counts = List.filled(step_count + 1, 0)
-  for history in histories {
-    if history.departure is some(at) { counts[at] += 1 }
+  for departure in departures {
+    if departure is some(at) { counts[at] += 1 }
   }
 
   counts
