@@ -30,3 +30,5 @@ release() {
 
 release test/importer/endings.stet
 out/main | tail -n 1 | grep -x true
+
+release demo/main.stet
