@@ -32,3 +32,4 @@ release test/importer/endings.stet
 out/main | tail -n 1 | grep -x true
 
 release demo/main.stet
+release test/importer/strict.stet
