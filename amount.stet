@@ -3,6 +3,10 @@
 // The package's rules compare products of odds. A product of floats rounds, and can overflow or
 // vanish, and any of those could switch an outcome that has to stay. Here they're compared exactly.
 
+// Claims compare with this in place of calling `is_finite`. If they call it and a user's program
+// does too, that program's release can't show that the package never panics (test/importer.sh).
+pub const largest_float = F64.max_value()
+
 const leading_bit = 1 << 52
 
 // The unit is 2^-spare_bits of the smallest float. That leaves room to normalize that float, and
@@ -36,10 +40,14 @@ pub spec fn Amount.can_double(self) -> Bool { @mantissa == 0 or @exponent < 1 <<
 // The number of units in a finite float, without its sign, as IEEE 754 defines its bits.
 pub spec fn exact(x: F64) -> Int {
   claim result >= 0
-  claim if x.is_finite() { (result == 0) == (x == 0.0) }
+  claim (result == 0) == (x == 0.0)
 
   field = Int((x.bits() >> 52) & 0x7ff)
   fraction = Int(x.bits() & 0xf_ffff_ffff_ffff)
+
+  // A user's release proves the claims again, and its search needs this step.
+  prove (x == 0.0) == (field == 0 and fraction == 0)
+
   if field == 0 { return fraction * pow2(spare_bits) }
   (leading_bit + fraction) * pow2(field - 1 + spare_bits)
 }
@@ -220,7 +228,7 @@ proof fn compare_scaled(left: Int, m: Int, right: Int, n: Int) {
 
 // A larger float has at least as many units.
 pub proof fn exact_keeps_order(a: F64, b: F64) {
-  claim if 0.0 <= a <= b and b.is_finite() { exact(a) <= exact(b) }
+  claim if 0.0 <= a <= b <= largest_float { exact(a) <= exact(b) }
 
   m = max(Int((a.bits() >> 52) & 0x7ff), 1) - 1 + spare_bits
   n = max(Int((b.bits() >> 52) & 0x7ff), 1) - 1 + spare_bits

@@ -1,6 +1,6 @@
 // The odds of one step are a list of weights, one for each option. An option's probability is its
 // weight over their total. An option that's past the end of the list has a weight of zero.
-import ./amount { Amount, exact }
+import ./amount { Amount, exact, largest_float }
 
 // Why a step was refused. A case's Int is the option at fault.
 pub type Reason =
@@ -21,7 +21,7 @@ Reason is Shown {
 }
 
 pub spec fn has_only_weights(odds: [F64]) -> Bool {
-  every x in odds { x.is_finite() and x >= 0.0 }
+  every x in odds { 0.0 <= x <= largest_float }
 }
 
 pub spec fn can_roll(odds: [F64]) -> Bool {

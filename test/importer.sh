@@ -31,5 +31,6 @@ release() {
 release test/importer/endings.stet
 out/main | tail -n 1 | grep -x true
 
+# These say `must not panic`. The demo also prints floats, and so calls `is_finite`.
 release demo/main.stet
 release test/importer/strict.stet
