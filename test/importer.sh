@@ -28,9 +28,9 @@ release() {
   stet release
 }
 
-release test/importer/endings.stet
+release callers/endings.stet
 out/main | tail -n 1 | grep -x true
 
 # These say `must not panic`. The demo also prints floats, and so calls `is_finite`.
 release demo/main.stet
-release test/importer/strict.stet
+release callers/strict.stet
