@@ -78,6 +78,12 @@ test "a seed's negative is another seed" {
   expect tosses(zeros(32), 64, 0, 7) != tosses(zeros(32), 64, 0, -7)
 }
 
+test "seeds that are made by multiplying by the golden ratio don't share histories" {
+  golden = Int.wrap(u64(0x9e37_79b9_7f4a_7c15))
+  first = Set.of(histories(zeros(32), 64, 100, 0))
+  expect histories(zeros(32), 64, 100, 4 *% golden).count(history => first.has(history)) == 0
+}
+
 // A seed has 2^62 draws, as NOTES.md says.
 test "every bit of the draw counts" (draw: Int, seed: Int) {
   record = zeros(32)
