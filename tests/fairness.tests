@@ -84,6 +84,28 @@ test "seeds that are made by multiplying by the golden ratio don't share histori
   expect histories(zeros(32), 64, 100, 4 *% golden).count(history => first.has(history)) == 0
 }
 
+// What programs count in, and the multipliers and increments of well-known generators and hashes.
+const strides: [u64; 10] = [
+  1,
+  1 << 32,
+  1 << 58,
+  0x9e37_79b9,
+  0x9e37_79b9_7f4a_7c15,
+  0xbf58_476d_1ce4_e5b9,
+  0x94d0_49bb_1331_11eb,
+  0x5851_f42d_4c95_7f2d,
+  0x1405_7b7e_f767_814f,
+  0x100_0000_01b3,
+]
+
+test "evenly spaced seeds share no luck, at the same draw or at any other" (start: Int) {
+  record = zeros(32)
+  stride = Int.wrap(each(strides))
+  seeds = List.filled_by(12, n => start +% n *% stride)
+  drawn = seeds.flat_map(seed => histories(record, 64, 12, seed))
+  expect Set.of(drawn).size == drawn.size
+}
+
 // A seed has 2^62 draws, as NOTES.md says.
 test "every bit of the draw counts" (draw: Int, seed: Int) {
   record = zeros(32)
