@@ -7,6 +7,7 @@ must not panic
 must terminate
 
 import random
+import splitmix
 
 import ./luck
 import ./odds {
@@ -76,10 +77,12 @@ pub fn Record.replay(self, draw: Int, seed: Int = 0) -> Replay {
   claim identical(result.record.steps, @steps) and result.outcomes.is_empty()
   claim result.has_luck(draw, seed)
 
+  // The seed is scrambled, since a stream's index only adds a multiple of the golden ratio to it.
+  // Seeds that differ by such a multiple would otherwise have the same draws under other numbers.
   Replay {
     record: self,
     outcomes: [],
-    step_seeds: random.stream(seed, draw),
+    step_seeds: random.stream(splitmix.mix(u64.wrap(seed)), draw),
     draw: proof_only(draw),
     seed: proof_only(seed),
   }

@@ -1,5 +1,6 @@
 // Names each number that a generator will give, so that claims can say which one is used where.
 import random { Rng }
+import splitmix
 
 // The number that `next` returns after `count` earlier calls.
 pub spec fn nth_number(rng: Rng, count: Int) -> u64 { step(advanced(rng, count)).0 }
@@ -19,11 +20,11 @@ fn step(rng: Rng) -> (u64, Rng) {
   (number, after)
 }
 
-// `random.stream` is inline, so each claim that named it would have to prove its state valid again,
-// which is slow.
+// The generator of one of a seed's draws. `random.stream` is inline, so each claim that named it
+// would have to prove its state valid again, which is slow.
 pub fn stream(seed: Int, index: Int) -> Rng {
   claim never panics
   claim terminates
 
-  random.stream(seed, index)
+  random.stream(splitmix.mix(u64.wrap(seed)), index)
 }
