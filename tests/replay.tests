@@ -118,3 +118,14 @@ test "steps, draws and seeds each have their own luck" {
 
   expect counts.size == 16 and counts.all((_, count) => 60 <= count <= 140)
 }
+
+// This runs out of time if each `departure` reads the history from its start.
+test "a policy can ask at every step of a long history whether it has departed yet" {
+  count = 500_000
+  record = tosses(List.filled(count, 0))
+  var replay = record.replay(0)
+  for at in 1..=count {
+    _ = replay.roll([1.0, 1.0])
+    expect replay.departure() == if at < count { at } else { none }
+  }
+}
