@@ -6,6 +6,7 @@ pub module
 must not panic
 must terminate
 
+import cost
 import random
 import splitmix
 
@@ -123,6 +124,7 @@ pub fn Replay.roll(edit self, odds: [F64]) -> Int fails Refusal {
 // same. If one is only the start of the other, that's the step where the shorter one stops.
 pub fn Replay.departure(self) -> Int? {
   claim is_first_departure(result, @outcomes, @record.steps)
+  claim cost.steps() <= 10  // A policy may ask at every step, however long its history is.
 
   @record.departure_of(@outcomes)
 }
