@@ -62,12 +62,14 @@ pub fn Record.outcomes(self) -> List<Int> {
 pub type Replay {
   pub readonly record: read Record,
   pub readonly outcomes: List<Int>,  // What has been rolled so far.
+  matched: Size,                     // How many of those came before any departure.
   step_seeds: random.Rng,
   draw: ProofOnly<Int>,
   seed: ProofOnly<Int>,
 }
   // Whatever has been rolled, each step has used exactly one of this draw's numbers.
   claim identical(@step_seeds, advanced(stream(@seed, @draw), @outcomes.size))
+  claim is_shared_start(@matched, @outcomes, @record.steps)
 
 // Whether it was started with this draw and seed.
 pub spec fn Replay.has_luck(self, draw: Int, seed: Int) -> Bool { @draw == draw and @seed == seed }
@@ -83,6 +85,7 @@ pub fn Record.replay(self, draw: Int, seed: Int = 0) -> Replay {
   Replay {
     record: self,
     outcomes: [],
+    matched: 0,
     step_seeds: random.stream(splitmix.mix(u64.wrap(seed)), draw),
     draw: proof_only(draw),
     seed: proof_only(seed),
@@ -111,7 +114,9 @@ pub fn Replay.roll(edit self, odds: [F64]) -> Int fails Refusal {
   // Each step has its own generator, so that a step with more options doesn't shift later luck.
   seed = @step_seeds.next()
   outcome = if @record.steps.get(@outcomes.size) is some(step) {
-    luck.replay_step(step.odds, step.outcome, odds, seed)
+    replayed = luck.replay_step(step.odds, step.outcome, odds, seed)
+    if @matched == @outcomes.size and replayed == step.outcome { @matched += 1 }
+    replayed
   } else {
     luck.unrecorded_step(odds, seed)
   }
@@ -126,7 +131,7 @@ pub fn Replay.departure(self) -> Int? {
   claim is_first_departure(result, @outcomes, @record.steps)
   claim cost.steps() <= 10  // A policy may ask at every step, however long its history is.
 
-  @record.departure_of(@outcomes)
+  if @matched == @outcomes.size == @record.steps.size { none } else { @matched }
 }
 
 fn Record.departure_of(self, outcomes: [Int]) -> Int? {
@@ -180,6 +185,8 @@ pub fn Record.what_if<Ending: Owned + Equal, E>(
   for draw in 0..draws {
     var replay = @replay(draw, seed)
     ending = policy(edit replay)
+
+    // The replay's own departure wouldn't do, since a policy can swap in another record's replay.
     departure = @departure_of(replay.outcomes)
     histories.push(History { outcomes: replay.outcomes, departure, ending })
   }
@@ -333,6 +340,13 @@ pub spec fn has_true_departures<Ending: Owned>(
 
 pub spec fn counts_departures<Ending: Owned>(counts: [Int], histories: [History<Ending>]) -> Bool {
   every at, count in counts { count == histories.count(history => history.departure == at) }
+}
+
+// Whether two histories agree for exactly their first `size` steps.
+spec fn is_shared_start(size: Int, outcomes: [Int], steps: [Step]) -> Bool {
+  0 <= size <= min(outcomes.size, steps.size)
+    and (every at in 0..size { outcomes[at] == steps[at].outcome })
+    and (size == min(outcomes.size, steps.size) or outcomes[size] != steps[size].outcome)
 }
 
 // Whether two histories agree before `departure` and not at it, or with none, agree throughout.
