@@ -53,9 +53,11 @@ Both `what_if` calls take `draws` (10,000 by default), and all three take a `see
 | `departure_counts` | How many histories first departed at each step. One more item counts those that matched the whole record and went on. |
 
 - **Odds** are a weight for each option, and needn't add up to 1. Steps and options count from 0.
-- **Luck goes by position.** The nth roll meets the luck of the record's nth step, so give each option the same position in the old and new odds. An option that a list leaves off has a weight of zero. Rolls past the record's end get fresh luck.
+- **Luck goes by position.** The nth roll meets the luck of the record's nth step, so give each option the same position in the old and new odds. An option that a list leaves off has a weight of zero. Rolls past the record's end get fresh luck. A policy that adds or skips a roll shifts the luck of all that follow.
+- **Endings are compared by `==`,** so one that is or holds a NaN always counts as changed.
+- **If you roll a record with this package, replay it with another seed.** The numbers that made it would bias its replay.
 - **A `Refusal`** has the `step` and a `reason`, and prints as "step 1: outcome 1 was observed, but had zero probability". An outcome that isn't an option is refused too, as are a weight that's negative or isn't finite, and new odds with no weight above zero.
-- **Gumbel scores are an assumption** about how luck works, which no record can confirm. With three or more options, other models fit the same odds and give other answers.
+- **Gumbel scores are an assumption** about how luck works, which no record can confirm. Other models fit the same odds and give other answers, and with three or more options, so do some that keep the rule about switching.
 - **A report keeps every history,** at 8 bytes or more for a step. For more than memory holds, loop over `record.replay(draw)`. 10,000 draws of 1,000 steps with four options take about two seconds.
 
 ## What's proved
@@ -65,7 +67,7 @@ These hold for all weights, however large or small, since odds are compared with
 - No roll gives an outcome whose new weight is zero, and valid odds are never refused.
 - A record is accepted exactly when each of its steps could have happened. Otherwise the refusal names the first that couldn't.
 - With one draw and seed, every policy meets the same luck at every step, in the record or past its end, whatever it rolled or had refused earlier. The same odds give the same outcome there, and other odds only switch it to one whose odds improved relative to it.
-- `what_if` calls your policy once for each draw, on that draw's own replay, and reports exactly what it rolled and returned, or passes on its first failure. `what_if_odds` rolls its table with the same luck.
+- `what_if` calls your policy once for each draw, on that draw's own replay, and reports exactly the outcomes that it left on that replay and the ending that it returned, or passes on its first failure. `what_if_odds` rolls its table with the same luck.
 - Each history's departure is right, and a report's `changed_count` and `departure_counts` are right for its histories.
 - No call panics or loops forever, unless your own policy or `ending_of` does, `draws` is out of range, or memory runs out.
 
@@ -78,8 +80,9 @@ Only that `draws` is from 1 to 2^56, where your program passes it.
 
 ## What's only tested
 - That alternatives come up with the right frequencies. The tests compare them with chances worked out by hand, and with a plain version that draws Gumbel scores until they agree with the record. In separate cases, they reach 100,000 options, 70,000 steps and an outcome with a chance of one in a million.
-- That steps, options, draws and seeds are independent, that luck doesn't repeat, and that every bit of a seed counts.
+- That steps, options, draws and seeds are independent, that luck doesn't repeat, that every bit of a seed counts, and that evenly spaced seeds share no draws.
 - The range and the precision of the exponential numbers that scores are made from. No proof relies on either.
 - The reason in a refusal, and `change_rate()`.
+- That another project can release a program that uses the package. [test/importer.sh](test/importer.sh) releases the example above, the demo and the programs in callers/.
 
 `stet prove --thorough` checks the proofs, and `stet test --thorough --scripts` runs the tests, with the largest cases in [test/large.stet](test/large.stet).
