@@ -313,6 +313,7 @@ internal proof fn fated_outcomes_agree(
 
   claim one == other or has_improved(other, one, one_odds, other_odds)
 
+  // Both outcomes won a race over the same distances.
   step_seed = nth_number(stream(seed, draw), at)
   if steps.get(at) is some(step) {
     luck.winners_agree(one, one_odds, other, other_odds, step.odds, step.outcome, step_seed)
