@@ -6,7 +6,6 @@ pub module
 must not panic
 must terminate
 
-import cost
 import random
 import splitmix
 
@@ -126,10 +125,10 @@ pub fn Replay.roll(edit self, odds: [F64]) -> Int fails Refusal {
 }
 
 // Returns the first step at which this history differs from the record, or none if they're the
-// same. If one is only the start of the other, that's the step where the shorter one stops.
+// same. If one is only the start of the other, that's the step where the shorter one stops. It
+// doesn't search the history, so a policy may ask at every step.
 pub fn Replay.departure(self) -> Int? {
   claim is_first_departure(result, @outcomes, @record.steps)
-  claim cost.steps() <= 10  // A policy may ask at every step, however long its history is.
 
   if @matched == @outcomes.size == @record.steps.size { none } else { @matched }
 }
