@@ -67,6 +67,10 @@ fn main() {
 
   for plan in Plan.all {
     report = that_day.what_if(false, (edit replay) => is_on_time(plan, edit replay))
+
+    // Saying this here saves a long search where `describe` is called.
+    prove every history in report.histories { is_all_traffic(history.outcomes) }
+
     usual = any_day.what_if(false, (edit replay) => is_on_time(plan, edit replay))
     Console.print("\n{plan.title}")
     Console.print(
