@@ -125,7 +125,7 @@ fn winner(distances: [Amount], odds: [F64], favorite: Int) -> Int {
 
 // Turns random bits into an exponential number with a mean of 1. It's from 2^-53 to 37, and so is
 // never zero. Only fairness needs that, and tests check it, since the prover can't follow `ln`.
-fn exponential(bits: u64) -> F64 {
+pub fn exponential(bits: u64) -> F64 {
   claim never panics
   claim terminates
 
@@ -212,7 +212,7 @@ spec fn goes_first(a: Int, b: Int, favorite: Int?) -> Bool {
 }
 
 // Whether a's distance over its speed is less than b's. An option with no speed is never sooner.
-spec fn is_sooner(distances: [Amount], odds: [F64], a: Int, b: Int) -> Bool {
+pub spec fn is_sooner(distances: [Amount], odds: [F64], a: Int, b: Int) -> Bool {
   0 <= a < distances.size
     and 0 <= b < distances.size
     and distances[a].units() * exact_weight(odds, b) < distances[b].units() * exact_weight(odds, a)
