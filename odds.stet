@@ -1,13 +1,16 @@
 // The odds of one step are a list of weights, one for each option. An option's probability is its
 // weight over their total. An option that's past the end of the list has a weight of zero.
 import ./amount { Amount, exact, largest_float }
+import ./names { NamedReason }
 
-// Why a step was refused. A case's Int is the option at fault.
+// Why a step was refused. A case's Int is the option at fault. A step or a roll that has names is
+// refused as `named`, with its event's name.
 pub type Reason =
   | bad_weight(Int)
   | nothing_possible
   | unknown_outcome(Int)
   | impossible_outcome(Int)
+  | named(Text, NamedReason)
 
 Reason is Shown {
   fn text(self) -> Text {
@@ -16,6 +19,7 @@ Reason is Shown {
       :nothing_possible => "no option has a weight above zero"
       :unknown_outcome(option) => "outcome {option} was observed, but isn't one of the options"
       :impossible_outcome(option) => "outcome {option} was observed, but had zero probability"
+      :named(event, reason) => "in \"{event}\", {reason}"
     }
   }
 }

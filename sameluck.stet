@@ -10,6 +10,7 @@ import random
 import splitmix
 
 import ./luck
+import ./names { names_of, weights_of }
 import ./odds {
   can_roll, fault_in_observation, fault_in_odds, has_improved, has_only_weights, is_possible,
 }
@@ -17,9 +18,33 @@ import ./sequence { advanced, nth_number, stream }
 
 // One random event that was observed. `odds` has a weight for each option, and needn't add up to 1.
 // `outcome` is the position of the option that came up, counting from 0.
-pub data Step { odds: List<F64>, outcome: Int }
+pub data Step { odds: List<F64>, outcome: Int, names: Names? = none }
+
+pub type Names = names.Names
+
+// A step of a named event. Each option is a name and a weight, and `outcome` is one of the names.
+pub fn Step.named(event: Str, options: [(Text, F64)], outcome: Str) -> Step {
+  var listed = names_of(event, options)
+  position = listed.options.find(outcome) else options.size
+
+  // An outcome that isn't an option gets a name and no weight, so that its refusal can print it.
+  if position == options.size { listed.options.push(outcome) }
+  Step { odds: weights_of(options), outcome: position, names: listed }
+}
+
+// The name of its event, or none if it's unnamed.
+pub fn Step.event(self) -> Str? { (try @names).event }
+
+// The name of its outcome, or none if it's unnamed.
+pub fn Step.outcome_name(self) -> Str? { try (try @names).options.get(@outcome) }
+
+fn Step.fault(self) -> Reason? {
+  in_weights = fault_in_observation(@odds, @outcome)
+  if @names is some(listed) { listed.fault(@odds.size, in_weights) } else { in_weights }
+}
 
 pub type Reason = odds.Reason
+pub type NamedReason = names.NamedReason
 
 // Says which step was refused, counting from 0, and why.
 pub data Refusal { step: Int, reason: Reason }
@@ -43,9 +68,7 @@ pub fn Record.new(take steps: List<Step>) -> Record fails Refusal {
   }
 
   for at, step in steps {
-    if fault_in_observation(step.odds, step.outcome) is some(reason) {
-      fail Refusal { step: at, reason }
-    }
+    if step.fault() is some(reason) { fail Refusal { step: at, reason } }
   }
 
   Record { steps }
@@ -367,7 +390,13 @@ pub spec fn Step.allows(self, outcome: Int, new_odds: [F64]) -> Bool {
   outcome == @outcome or has_improved(outcome, @outcome, @odds, new_odds)
 }
 
-// Whether a step's weights are finite and not negative, and its outcome's is above zero.
+// Whether a step's weights are finite and not negative, its outcome's is above zero, and any names
+// that it has are in order.
 pub spec fn Step.could_happen(self) -> Bool {
-  has_only_weights(@odds) and is_possible(@odds, @outcome)
+  has_only_weights(@odds) and is_possible(@odds, @outcome) and @has_names_for(@odds)
+}
+
+pub spec fn Step.has_names_for(self, odds: [F64]) -> Bool {
+  listed = @names else return true
+  listed.fit(odds.size)
 }

@@ -1,0 +1,86 @@
+// The names that a step or a roll may have.
+import ./odds { Reason }
+
+// An event's name, and a name for each option in its odds.
+pub data Names { event: Text, options: List<Text> }
+
+// Why a named step or roll was refused. A case's Text is the option at fault.
+pub type NamedReason =
+  | bad_weight(Text)
+  | nothing_possible
+  | unknown_outcome(Text)
+  | impossible_outcome(Text)
+  | empty_event_name
+  | empty_option_name
+  | repeated_option(Text)
+  | too_many_weights
+
+NamedReason is Shown {
+  fn text(self) -> Text {
+    match self {
+      :bad_weight(name) => "the weight of option \"{name}\" is negative or isn't finite"
+      :nothing_possible => "no option has a weight above zero"
+      :unknown_outcome(name) => "outcome \"{name}\" was observed, but isn't one of the options"
+      :impossible_outcome(name) => "outcome \"{name}\" was observed, but had zero probability"
+      :empty_event_name => "the event's name is empty"
+      :empty_option_name => "an option's name is empty"
+      :repeated_option(name) => "option \"{name}\" is listed twice"
+      :too_many_weights => "there are more weights than options"
+    }
+  }
+}
+
+pub fn names_of(event: Str, options: [(Text, F64)]) -> Names {
+  Names { event, options: options.map(option => option.0) }
+}
+
+pub fn weights_of(options: [(Text, F64)]) -> List<F64> { options.map(option => option.1) }
+
+// Whether no name is empty, no option is listed twice, and each of this many weights has an option.
+pub spec fn Names.fit(self, weight_count: Int) -> Bool {
+  not @event.is_empty()
+    and weight_count <= @options.size
+    and (every name in @options { not name.is_empty() })
+    and are_distinct(@options)
+}
+
+pub spec fn are_distinct(options: [Text]) -> Bool {
+  every option, name in options {
+    every earlier in 0..option { options[earlier] != name }
+  }
+}
+
+// Says why these names won't do for this many weights, if they won't. Otherwise it passes on any
+// fault that was found in the weights, with a name in place of its option's position.
+pub fn Names.fault(self, weight_count: Int, in_weights: Reason?) -> Reason? {
+  claim (result is none) == (@fit(weight_count) and in_weights is none)
+
+  if @own_fault(weight_count) is some(reason) { return :named(@event, reason) }
+  reason = try in_weights
+  :named(@event, @reword(reason) else return reason)
+}
+
+fn Names.own_fault(self, weight_count: Int) -> NamedReason? {
+  claim (result is none) == @fit(weight_count)
+
+  if @event.is_empty() { return :empty_event_name }
+
+  var seen = Set<Str>()
+  for name in @options {
+    if name.is_empty() { return :empty_option_name }
+    if not seen.add(name) { return :repeated_option(name) }
+  }
+
+  if weight_count > @options.size { :too_many_weights } else { none }
+}
+
+// Returns none if the option at fault has no name, as when a step's outcome was edited by hand.
+fn Names.reword(self, reason: Reason) -> NamedReason? {
+  match reason {
+    :bad_weight(option) => :bad_weight(try @options.get(option))
+    :nothing_possible => :nothing_possible
+    :unknown_outcome(option) => :unknown_outcome(try @options.get(option))
+    :impossible_outcome(option) => :impossible_outcome(try @options.get(option))
+    :named(_, named) => named
+  }
+}
