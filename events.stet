@@ -5,6 +5,8 @@
 // Where each event comes in a record.
 pub type Index { unnamed: List<Int>, named: Map<Text, List<Int>> }
 
+Index is Equal
+
 pub fn Index.new(events: [Str?]) -> Index {
   var index = Index { unnamed: [], named: Map() }
   for at, event in events {

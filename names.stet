@@ -84,3 +84,13 @@ fn Names.reword(self, reason: Reason) -> NamedReason? {
     :named(_, named) => named
   }
 }
+
+// What a named roll gave.
+pub data NamedOutcome { event: Text, outcome: Text }
+
+// A history's list of names ends at its last named roll, so that one with no names takes no room.
+pub fn name_at(names: [NamedOutcome?], at: Int) -> read NamedOutcome? { try names.get(at) }
+
+pub fn event_at(names: [NamedOutcome?], at: Int) -> Str? { (try name_at(names, at)).event }
+
+pub fn outcome_at(names: [NamedOutcome?], at: Int) -> Str? { (try name_at(names, at)).outcome }

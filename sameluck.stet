@@ -9,18 +9,21 @@ must terminate
 import random
 import splitmix
 
+import ./events
 import ./luck
-import ./names { names_of, weights_of }
+import ./named_luck { NamedOdds }
+import ./names { event_at, name_at, names_of, outcome_at, weights_of }
 import ./odds {
   can_roll, fault_in_observation, fault_in_odds, has_improved, has_only_weights, is_possible,
 }
-import ./sequence { advanced, nth_number, stream }
+import ./sequence { advanced, first_number, nth_number, stream }
 
 // One random event that was observed. `odds` has a weight for each option, and needn't add up to 1.
 // `outcome` is the position of the option that came up, counting from 0.
 pub data Step { odds: List<F64>, outcome: Int, names: Names? = none }
 
 pub type Names = names.Names
+pub type NamedOutcome = names.NamedOutcome
 
 // A step of a named event. Each option is a name and a weight, and `outcome` is one of the names.
 pub fn Step.named(event: Str, options: [(Text, F64)], outcome: Str) -> Step {
@@ -38,6 +41,10 @@ pub fn Step.event(self) -> Str? { (try @names).event }
 // The name of its outcome, or none if it's unnamed.
 pub fn Step.outcome_name(self) -> Str? { try (try @names).options.get(@outcome) }
 
+fn Step.named_odds(self) -> NamedOdds {
+  NamedOdds { options: (@names else never).options, odds: @odds }
+}
+
 fn Step.fault(self) -> Reason? {
   in_weights = fault_in_observation(@odds, @outcome)
   if @names is some(listed) { listed.fault(@odds.size, in_weights) } else { in_weights }
@@ -54,8 +61,10 @@ Refusal is Shown {
 }
 
 // What really happened.
-pub type Record { pub readonly steps: List<Step> }
+pub type Record { pub readonly steps: List<Step>, index: events.Index }
   claim every step in @steps { step.could_happen() }
+
+Record is Equal
 
 // Fails at the first step that couldn't have happened, since no luck would agree with it.
 pub fn Record.new(take steps: List<Step>) -> Record fails Refusal {
@@ -71,7 +80,8 @@ pub fn Record.new(take steps: List<Step>) -> Record fails Refusal {
     if step.fault() is some(reason) { fail Refusal { step: at, reason } }
   }
 
-  Record { steps }
+  index = events.Index(steps.map(step => step.event()))
+  Record { steps, index }
 }
 
 pub fn Record.outcomes(self) -> List<Int> {
@@ -80,18 +90,25 @@ pub fn Record.outcomes(self) -> List<Int> {
   @steps.map(step => step.outcome)
 }
 
-// One alternative history in the making. Its nth roll meets the luck of the record's nth step.
+// One alternative history in the making. Its nth roll of an event meets the luck of the record's
+// nth step of that event. Unnamed rolls and steps count as one more event.
 pub type Replay {
   pub readonly record: read Record,
-  pub readonly outcomes: List<Int>,  // What has been rolled so far.
-  matched: Size,                     // How many of those came before any departure.
-  step_seeds: random.Rng,
+
+  // What has been rolled so far. Each outcome is a position among the options of its own roll.
+  pub readonly outcomes: List<Int>,
+  pub readonly names: List<NamedOutcome?>,  // Their names, as far as the last named roll.
+
+  matched: Size,  // How many rolls came before any departure.
+  counts: events.Counts,
+  step_seeds: random.Rng,  // For the unnamed rolls.
+  names_seed: u64,
   draw: ProofOnly<Int>,
   seed: ProofOnly<Int>,
 }
-  // Whatever has been rolled, each step has used exactly one of this draw's numbers.
-  claim identical(@step_seeds, advanced(stream(@seed, @draw), @outcomes.size))
-  claim is_shared_start(@matched, @outcomes, @record.steps)
+  // Whatever has been rolled, each unnamed roll has used exactly one of this draw's numbers.
+  claim identical(@step_seeds, advanced(stream(@seed, @draw), count_rolls(@outcomes, @names, none)))
+  claim is_shared_start(@matched, @outcomes, @names, @record.steps)
 
 // Whether it was started with this draw and seed.
 pub spec fn Replay.has_luck(self, draw: Int, seed: Int) -> Bool { @draw == draw and @seed == seed }
@@ -104,21 +121,26 @@ pub fn Record.replay(self, draw: Int, seed: Int = 0) -> Replay {
 
   // The seed is scrambled, since a stream's index only adds a multiple of the golden ratio to it.
   // Seeds that differ by such a multiple would otherwise have the same draws under other numbers.
+  step_seeds = random.stream(splitmix.mix(u64.wrap(seed)), draw)
   Replay {
     record: self,
     outcomes: [],
+    names: [],
     matched: 0,
-    step_seeds: random.stream(splitmix.mix(u64.wrap(seed)), draw),
+    counts: events.Counts(),
+    step_seeds,
+    names_seed: first_number(step_seeds),
     draw: proof_only(draw),
     seed: proof_only(seed),
   }
 }
 
-// Takes the next step under these odds, and returns its outcome. Options are matched with the
-// record's by position, and one that either list leaves off has a weight of zero there. Past the
-// end of the record, the luck is fresh.
+// Rolls an unnamed step under these odds, and returns its outcome. Options are matched with the
+// record's by position, and one that either list leaves off has a weight of zero there. Once the
+// record has no unnamed step left, the luck is fresh.
 pub fn Replay.roll(edit self, odds: [F64]) -> Int fails Refusal {
   spec at = (old @outcomes).size
+  spec nth = count_rolls(old @outcomes, old @names, none)
 
   claim succeeds == can_roll(odds)
   claim if fails Refusal { step, .. } { step == at and identical(self, old self) }
@@ -127,50 +149,110 @@ pub fn Replay.roll(edit self, odds: [F64]) -> Int fails Refusal {
     @outcomes == old @outcomes + [result] and is_possible(odds, result)
   }
 
-  claim if succeeds and at < @record.steps.size { @record.steps[at].allows(result, odds) }
+  claim if succeeds and nth_step(@record.steps, none, nth) is some(met) { met.allows(result, odds) }
   claim @has_luck(old @draw, old @seed)
-  claim if succeeds { is_fated(result, odds, @record.steps, at, @draw, @seed) }
+  claim if succeeds { is_fated(result, odds, @record.steps, nth, @draw, @seed) }
 
   if fault_in_odds(odds) is some(reason) { fail Refusal { step: @outcomes.size, reason } }
 
   // Each step has its own generator, so that a step with more options doesn't shift later luck.
   seed = @step_seeds.next()
-  outcome = if @record.steps.get(@outcomes.size) is some(step) {
-    replayed = luck.replay_step(step.odds, step.outcome, odds, seed)
-    if @matched == @outcomes.size and replayed == step.outcome { @matched += 1 }
-    replayed
+  outcome = if @record.index.find(none, @counts.next(none)) is some(met) {
+    luck.replay_step(@record.steps[met].odds, @record.steps[met].outcome, odds, seed)
   } else {
     luck.unrecorded_step(odds, seed)
   }
 
+  if @matched == @outcomes.size and @record.has_at(@matched, outcome, none) { @matched += 1 }
   @outcomes.push(outcome)
   outcome
 }
 
-// Returns the first step at which this history differs from the record, or none if they're the
-// same. If one is only the start of the other, that's the step where the shorter one stops. It
-// doesn't search the history, so a policy may ask at every step.
+// Rolls a named event, and returns the name of its outcome. Each option is a name and a weight.
+// They're matched with the record's by name, and one that either side leaves off has a weight of
+// zero there. Once the record has no step of this event left, the luck is fresh.
+pub fn Replay.roll_named(edit self, event: Str, options: [(Text, F64)]) -> Text fails Refusal {
+  listed = names_of(event, options)
+  odds = weights_of(options)
+  if listed.fault(odds.size, fault_in_odds(odds)) is some(reason) {
+    fail Refusal { step: @outcomes.size, reason }
+  }
+
+  options[@roll_listed(listed, odds)].0
+}
+
+fn Replay.roll_listed(edit self, listed: Names, odds: [F64]) -> Int {
+  nth = @counts.next(listed.event)
+  seed = seed_for(listed.event, nth, @names_seed)
+  rolled = NamedOdds { options: listed.options, odds }
+  outcome = if @record.index.find(listed.event, nth) is some(met) {
+    step = @record.steps[met]
+    named_luck.replay_step(step.named_odds(), step.outcome, rolled, seed)
+  } else {
+    named_luck.unrecorded_step(rolled, seed)
+  }
+
+  name = NamedOutcome { event: listed.event, outcome: listed.options[outcome] }
+  if @matched == @outcomes.size and @record.has_at(@matched, outcome, name) { @matched += 1 }
+  @names.grow_to(@outcomes.size, none)
+  @names.push(name)
+  @outcomes.push(outcome)
+  outcome
+}
+
+// The seed of a named event's nth roll. Each event's seeds count up from a random start of its own.
+fn seed_for(event: Str, nth: Int, names_seed: u64) -> u64 {
+  named_luck.number_for(event, names_seed) +% u64.wrap(nth)
+}
+
+// The event of the roll at this position, or none if it's unnamed or there's no such roll.
+pub fn Replay.event(self, at: Int) -> Str? { event_at(@names, at) }
+
+// The name of that roll's outcome, or none likewise.
+pub fn Replay.outcome_name(self, at: Int) -> Str? { outcome_at(@names, at) }
+
+// Returns the first step at which this history differs from the record in its event or its outcome,
+// or none if they're the same. If one is only the start of the other, that's the step where the
+// shorter one stops. It doesn't search the history, so a policy may ask at every step.
 pub fn Replay.departure(self) -> Int? {
-  claim is_first_departure(result, @outcomes, @record.steps)
+  claim is_first_departure(result, @outcomes, @names, @record.steps)
 
   if @matched == @outcomes.size == @record.steps.size { none } else { @matched }
 }
 
-fn Record.departure_of(self, outcomes: [Int]) -> Int? {
-  claim is_first_departure(result, outcomes, @steps)
+fn Record.departure_of(self, outcomes: [Int], named: [NamedOutcome?]) -> Int? {
+  claim is_first_departure(result, outcomes, named, @steps)
 
   for at, outcome in outcomes {
-    if at == @steps.size or outcome != @steps[at].outcome { return at }
+    if not @has_at(at, outcome, name_at(named, at)) { return at }
   }
 
   if outcomes.size < @steps.size { outcomes.size } else { none }
 }
 
+// Whether the record has a step at this position with the event and the outcome of this roll.
+fn Record.has_at(self, at: Int, outcome: Int, name: read NamedOutcome?) -> Bool {
+  step = @steps.get(at) else return false
+  named = name else return step.names is none and step.outcome == outcome
+  step.event() == named.event and step.outcome_name() == named.outcome
+}
+
 // How many alternative histories to draw.
 pub type Draws = Size where it >= 1
 
-// What might have happened. `departure` is as in `Replay.departure`.
-pub data History<Ending: Owned> { outcomes: List<Int>, departure: Int?, ending: Ending }
+// What might have happened. `outcomes`, `departure` and `names` are as in a `Replay`.
+pub data History<Ending: Owned> {
+  outcomes: List<Int>,
+  departure: Int?,
+  ending: Ending,
+  names: List<NamedOutcome?> = [],
+}
+
+// The event of the roll at this position, or none if it's unnamed or there's no such roll.
+pub fn History.event(self, at: Int) -> Str? { event_at(@names, at) }
+
+// The name of that roll's outcome, or none likewise.
+pub fn History.outcome_name(self, at: Int) -> Str? { outcome_at(@names, at) }
 
 pub type Report<Ending: Owned> {
   pub readonly histories: List<History<Ending>>,  // One for each draw, in order.
@@ -185,9 +267,9 @@ pub fn Report.change_rate(self) -> F64 { F64(@changed_count) / F64(@histories.si
 
 // Draws alternative histories under a policy, and compares their endings with the actual one.
 //
-// The policy is called once for each draw. It plays from the first step, calls `roll` for each
-// random event, and returns how things ended. It may choose its odds by what it has rolled so far,
-// and stop before or after the record does. If it fails, so does this call.
+// The policy is called once for each draw. It plays from the first step, calls `roll` or
+// `roll_named` for each random event, and returns how things ended. It may choose its odds by what
+// it has rolled so far, and stop before or after the record does. If it fails, so does this call.
 pub fn Record.what_if<Ending: Owned + Equal, E>(
   self,
   actual_ending: Ending,
@@ -209,8 +291,8 @@ pub fn Record.what_if<Ending: Owned + Equal, E>(
     ending = policy(edit replay)
 
     // The replay's own departure wouldn't do, since a policy can swap in another record's replay.
-    departure = @departure_of(replay.outcomes)
-    histories.push(History { outcomes: replay.outcomes, departure, ending })
+    departure = @departure_of(replay.outcomes, replay.names)
+    histories.push(History { outcomes: replay.outcomes, departure, ending, names: replay.names })
   }
 
   changed_count = histories.count(history => history.ending != actual_ending)
@@ -292,18 +374,28 @@ fn count_departures(departures: [Int?], step_count: Size) -> List<Int> {
   counts
 }
 
-// Whether `outcome` is what these odds give at step `at` of a draw. Nothing that was rolled earlier
-// has a say in it.
+// How many of a history's rolls are of this event.
+pub spec fn count_rolls(outcomes: [Int], named: [NamedOutcome?], event: Str?) -> Int {
+  range_list(0, outcomes.size).count(at => event_at(named, at) == event)
+}
+
+// The step that an event's nth roll meets, if there is one.
+pub spec fn nth_step(steps: [Step], event: Str?, nth: Int) -> Step? {
+  steps.filter(step => step.event() == event).get(nth)
+}
+
+// Whether `outcome` is what these odds give in a draw's nth unnamed roll. Nothing that was rolled
+// earlier has a say in it.
 pub spec fn is_fated(
   outcome: Int,
   odds: [F64],
   steps: [Step],
-  at: Int,
+  nth: Int,
   draw: Int,
   seed: Int,
 ) -> Bool {
-  step_seed = nth_number(stream(seed, draw), at)
-  step = steps.get(at) else return luck.wins_race(outcome, odds, [], none, step_seed)
+  step_seed = nth_number(stream(seed, draw), nth)
+  step = nth_step(steps, none, nth) else return luck.wins_race(outcome, odds, [], none, step_seed)
   luck.wins_race(outcome, odds, step.odds, step.outcome, step_seed)
 }
 
@@ -337,7 +429,7 @@ internal proof fn fated_outcomes_agree(
 
   // Both outcomes won a race over the same distances.
   step_seed = nth_number(stream(seed, draw), at)
-  if steps.get(at) is some(step) {
+  if nth_step(steps, none, at) is some(step) {
     luck.winners_agree(one, one_odds, other, other_odds, step.odds, step.outcome, step_seed)
   } else {
     luck.winners_agree(one, one_odds, other, other_odds, [], none, step_seed)
@@ -357,7 +449,7 @@ pub spec fn has_true_departures<Ending: Owned>(
   steps: [Step],
 ) -> Bool {
   every history in histories {
-    is_first_departure(history.departure, history.outcomes, steps)
+    is_first_departure(history.departure, history.outcomes, history.names, steps)
   }
 }
 
@@ -365,20 +457,36 @@ pub spec fn counts_departures<Ending: Owned>(counts: [Int], histories: [History<
   every at, count in counts { count == histories.count(history => history.departure == at) }
 }
 
+// Whether the roll at `at` has this step's event and outcome. Named outcomes go by their names.
+pub spec fn repeats_step(outcomes: [Int], named: [NamedOutcome?], at: Int, step: Step) -> Bool {
+  0 <= at < outcomes.size
+    and event_at(named, at) == step.event()
+    and if step.names is none {
+      outcomes[at] == step.outcome
+    } else {
+      outcome_at(named, at) == step.outcome_name()
+    }
+}
+
 // Whether two histories agree for exactly their first `size` steps.
-spec fn is_shared_start(size: Int, outcomes: [Int], steps: [Step]) -> Bool {
+spec fn is_shared_start(size: Int, outcomes: [Int], named: [NamedOutcome?], steps: [Step]) -> Bool {
   0 <= size <= min(outcomes.size, steps.size)
-    and (every at in 0..size { outcomes[at] == steps[at].outcome })
-    and (size == min(outcomes.size, steps.size) or outcomes[size] != steps[size].outcome)
+    and (every at in 0..size { repeats_step(outcomes, named, at, steps[at]) })
+    and (size == steps.size or not repeats_step(outcomes, named, size, steps[size]))
 }
 
 // Whether two histories agree before `departure` and not at it, or with none, agree throughout.
-pub spec fn is_first_departure(departure: Int?, outcomes: [Int], steps: [Step]) -> Bool {
+pub spec fn is_first_departure(
+  departure: Int?,
+  outcomes: [Int],
+  named: [NamedOutcome?],
+  steps: [Step],
+) -> Bool {
   shared = departure else outcomes.size
   0 <= shared <= min(outcomes.size, steps.size)
-    and (every at in 0..shared { outcomes[at] == steps[at].outcome })
+    and (every at in 0..shared { repeats_step(outcomes, named, at, steps[at]) })
     and if shared < min(outcomes.size, steps.size) {
-      outcomes[shared] != steps[shared].outcome
+      not repeats_step(outcomes, named, shared, steps[shared])
     } else {
       (departure is none) == (outcomes.size == steps.size)
     }

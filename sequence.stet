@@ -10,6 +10,9 @@ pub spec fn advanced(rng: Rng, count: Int) -> Rng {
   if count <= 0 { rng } else { step(advanced(rng, count - 1)).1 }
 }
 
+// The number that `next` would return.
+pub fn first_number(rng: Rng) -> u64 { step(rng).0 }
+
 // A claim can't make a call that edits its argument, so this makes it on a copy.
 fn step(rng: Rng) -> (u64, Rng) {
   claim never panics
