@@ -174,11 +174,14 @@ pub fn Replay.roll(edit self, odds: [F64]) -> Int fails Refusal {
 pub fn Replay.roll_named(edit self, event: Str, options: [(Text, F64)]) -> Text fails Refusal {
   listed = names_of(event, options)
   odds = weights_of(options)
-  if listed.fault(odds.size, fault_in_odds(odds)) is some(reason) {
-    fail Refusal { step: @outcomes.size, reason }
-  }
+  if fault_in_roll(odds, listed) is some(reason) { fail Refusal { step: @outcomes.size, reason } }
 
   options[@roll_listed(listed, odds)].0
+}
+
+fn fault_in_roll(odds: [F64], listed: read Names?) -> Reason? {
+  in_weights = fault_in_odds(odds)
+  (listed else return in_weights).fault(odds.size, in_weights)
 }
 
 fn Replay.roll_listed(edit self, listed: Names, odds: [F64]) -> Int {
@@ -301,7 +304,8 @@ pub fn Record.what_if<Ending: Owned + Equal, E>(
 }
 
 // Like `what_if`, for new odds that are known in advance, with one list for each step. `ending_of`
-// says how a list of outcomes ends, and judges the record's too.
+// says how a list of outcomes ends, and judges the record's too. The nth row replays the nth step,
+// named or not, with its options in their recorded order. Rows past the record's end are unnamed.
 pub fn Record.what_if_odds<Ending: Owned + Equal>(
   self,
   new_odds: [List<F64>],
@@ -309,8 +313,13 @@ pub fn Record.what_if_odds<Ending: Owned + Equal>(
   draws: Draws = 10_000,
   seed: Int = 0,
 ) -> Report<Ending> fails Refusal {
-  claim succeeds == every odds in new_odds { can_roll(odds) }
-  claim if fails Refusal { step, .. } { step == new_odds.find_where(odds => not can_roll(odds)) }
+  claim succeeds == can_replay(new_odds, @steps)
+  claim if fails Refusal { step, .. } {
+    0 <= step < new_odds.size
+      and not can_replay_row(new_odds[step], @steps, step)
+      and can_replay(new_odds[..step], @steps)
+  }
+
   claim if succeeds {
     result.histories.size == draws
       and every history in result.histories { obeys_odds(history.outcomes, new_odds, @steps) }
@@ -335,7 +344,7 @@ pub fn Record.what_if_odds<Ending: Owned + Equal>(
   }
 
   for step, odds in new_odds {
-    if fault_in_odds(odds) is some(reason) { fail Refusal { step, reason } }
+    if fault_in_roll(odds, @names_at(step)) is some(reason) { fail Refusal { step, reason } }
   }
 
   @what_if(ending_of(@outcomes()), (edit replay) => {
@@ -346,15 +355,21 @@ pub fn Record.what_if_odds<Ending: Owned + Equal>(
 
 fn Replay.roll_all(edit self, new_odds: [List<F64>]) {
   require @outcomes.is_empty()
+  proved require can_replay(new_odds, @record.steps)
 
-  claim succeeds == every odds in new_odds { can_roll(odds) }
+  claim succeeds
   claim if succeeds { obeys_odds(@outcomes, new_odds, (old self).record.steps) }
   claim if succeeds {
     are_fated(@outcomes, new_odds, (old self).record.steps, old @draw, old @seed)
   }
 
-  for odds in new_odds { _ = @roll(odds) }
+  record = @record
+  for at, odds in new_odds {
+    _ = if record.names_at(at) is some(listed) { @roll_listed(listed, odds) } else { @roll(odds) }
+  }
 }
+
+fn Record.names_at(self, at: Int) -> read Names? { (try @steps.get(at)).names }
 
 // This isn't generic, since a user's release would have to prove its index again for each type of
 // ending, and would fail to.
@@ -434,6 +449,18 @@ internal proof fn fated_outcomes_agree(
   } else {
     luck.winners_agree(one, one_odds, other, other_odds, [], none, step_seed)
   }
+}
+
+// Whether each row of a table can be rolled, and has no more weights than a named step has options.
+pub spec fn can_replay(new_odds: [List<F64>], steps: [Step]) -> Bool {
+  every at, odds in new_odds { can_replay_row(odds, steps, at) }
+}
+
+pub spec fn can_replay_row(odds: [F64], steps: [Step], at: Int) -> Bool {
+  can_roll(odds)
+    and if steps.get(at) is some(step) and step.names is some(listed) {
+      odds.size <= listed.options.size
+    }
 }
 
 // Whether each step has an outcome that its new odds make possible, and that the record allows.

@@ -23,6 +23,8 @@ fn changed_by_policy(record: Record) -> Int {
 }
 
 fn changed_by_table(record: Record) -> Int {
+  proved require every step in record.steps { step.names is none }
+
   claim succeeds and result <= 100
 
   record.what_if_odds([[1.0, 3.0]], outcomes => outcomes.find(1), 100).changed_count
