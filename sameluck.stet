@@ -3,6 +3,8 @@
 
 pub module
 
+part tally
+
 must not panic
 must terminate
 
@@ -263,6 +265,10 @@ pub type Report<Ending: Owned> {
 
   // How many first departed at each step. The last is for those that went on past the record's end.
   pub readonly departure_counts: List<Int>,
+  pub readonly step_counts: List<StepCounts>,  // One for each recorded step.
+
+  // Each name that was rolled but is nowhere in the record, once, in order of first appearance.
+  pub readonly unknown_events: List<Text>,
 }
 
 // How often the ending changed, from 0 to 1.
@@ -300,7 +306,10 @@ pub fn Record.what_if<Ending: Owned + Equal, E>(
 
   changed_count = histories.count(history => history.ending != actual_ending)
   departure_counts = count_departures(histories.map(history => history.departure), @steps.size)
-  Report { histories, changed_count, departure_counts }
+  rolls = histories.map(history => Rolls { outcomes: history.outcomes, names: history.names })
+  step_counts = @count_steps(rolls)
+  unknown_events = @unknown_events(rolls)
+  Report { histories, changed_count, departure_counts, step_counts, unknown_events }
 }
 
 // Like `what_if`, for new odds that are known in advance, with one list for each step. `ending_of`

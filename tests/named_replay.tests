@@ -1,6 +1,8 @@
-import sameluck { Record, Refusal, Replay, Report, Step }
+import sameluck { Record, Refusal, Replay, Step, StepCounts }
 
 import ./cases { bad_morning, coin, is_near, shot, ten_shots, traffic, weather }
+
+const always_same = StepCounts { same: 10_000, different: 0, never_met: 0 }
 
 fn hits_in_ten(edit replay: Replay) -> Int {
   List.filled_by(10, _ => replay.roll_named("shot", shot)).count(outcome => outcome == "hit")
@@ -13,6 +15,7 @@ test "a toss at the start of a lost game wins none of its replays" {
   })
 
   expect report.changed_count == 0 and report.departure_counts[0] == 10_000
+  expect report.step_counts == List.filled(10, always_same) and report.unknown_events == ["toss"]
 }
 
 test "nor does it if the shots are unnamed" {
@@ -23,6 +26,7 @@ test "nor does it if the shots are unnamed" {
   })
 
   expect report.changed_count == 0 and report.departure_counts[0] == 10_000
+  expect report.step_counts == List.filled(10, always_same) and report.unknown_events == ["toss"]
 }
 
 test "options may be listed in any order" {
@@ -44,7 +48,7 @@ test "events may be rolled in any order, which is a departure" {
   expect report.changed_count == 0 and report.departure_counts == [10_000, 0, 0]
 }
 
-test "a misspelled event gets fresh luck" {
+test "a misspelled event gets fresh luck, and is reported" {
   report = bad_morning().what_if("jam", (edit replay) => {
     _ = replay.roll_named("Weather", weather)
     replay.roll_named("traffic", traffic)
@@ -52,6 +56,9 @@ test "a misspelled event gets fresh luck" {
 
   expect is_near(report.histories.count(history => history.outcome_name(0) == "rain"), 0.4)
   expect report.changed_count == 0 and report.departure_counts == [10_000, 0, 0]
+  expect report.step_counts
+    == [StepCounts { same: 0, different: 0, never_met: 10_000 }, always_same]
+  expect report.unknown_events == ["Weather"]
 }
 
 fn routes(options: [(Text, F64)]) -> List<Text> {
@@ -91,6 +98,8 @@ test "with no step to meet, each roll of each event has its own luck, and every 
   for (a, b) in [(0, 1), (0, 2), (1, 2)] {
     expect is_near(drawn.count(outcomes => outcomes[a] == outcomes[b]), 0.5)
   }
+
+  expect one.unknown_events == ["x", "y"] and other.unknown_events == ["y", "z", "x"]
 }
 
 test "a refused roll doesn't count as a roll of its event" {

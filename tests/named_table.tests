@@ -15,6 +15,8 @@ test "a row's weights go to the step's options in their recorded order, and the 
     expect history.event(1) == "traffic" and history.outcome_name(1) == "jam"
     expect history.ending == [0, 2] and history.departure == 0
   }
+
+  expect report.step_counts[0].different == 10_000 and report.step_counts[1].same == 10_000
 }
 
 test "a row with more weights than its named step has options is refused" {
