@@ -153,3 +153,67 @@ test "no two draws turn at the same odds" {
   points = List.filled_by(5000, draw => turning_point(record, draw).bits())
   expect Set.of(points).size == points.size
 }
+
+// Events that nearly share a name, and one that shares its options' names.
+const mixed_events: [Str?; 8] = [none, "a", "A", "a1", "1a", "a ", "0", "1"]
+
+// Every step came up "0" or 0 at even odds.
+fn mixed_zeros(rounds: Size) -> Record {
+  Record(List.filled_by(rounds * mixed_events.size, at => {
+    event = mixed_events[at % mixed_events.size] else return Step { odds: [1.0, 1.0], outcome: 0 }
+    Step.named(event, [("0", 1.0), ("1", 1.0)], "0")
+  }))
+}
+
+// Rolls each of the events in turn, at odds that make every roll a fair toss.
+fn mixed_tosses(record: Record, rounds: Size, draw: Int, seed: Int) -> List<Int> {
+  var replay = record.replay(draw, seed)
+  for at, odds in fair_odds(record, rounds * mixed_events.size) {
+    if mixed_events[at % mixed_events.size] is some(event) {
+      _ = replay.roll_named(event, [("0", odds[0]), ("1", odds[1])])
+    } else {
+      _ = replay.roll(odds)
+    }
+  }
+
+  replay.outcomes
+}
+
+test "each roll of each event is fair, and independent of every other" {
+  (rounds, draws) = (8, 2000)
+  record = mixed_zeros(each(0, rounds / 2))
+  drawn = List.filled_by(draws, draw => mixed_tosses(record, rounds, draw, 0))
+  for at in 0..rounds * mixed_events.size {
+    expect is_about_half(drawn.sum(outcomes => outcomes[at]), draws)
+    for earlier in 0..at {
+      expect is_about_half(drawn.count(outcomes => outcomes[at] == outcomes[earlier]), draws)
+    }
+  }
+}
+
+test "an event's luck stays fair through many rolls, and repeats in no other event or draw" {
+  rounds = 5000
+  record = mixed_zeros(each(0, rounds))
+  var outcomes = List<Int>()
+  for draw in 0..2 {
+    drawn = mixed_tosses(record, rounds, draw, 0)
+    for event in 0..mixed_events.size {
+      outcomes.append(drawn.chunks(mixed_events.size).map(round => round[event]))
+    }
+  }
+
+  expect outcomes.chunks(1000).all(chunk => is_about_half(chunk.sum(), 1000))
+  expect not has_repeat(outcomes)
+}
+
+fn named_tosses(draw: Int, seed: Int) -> List<Int> {
+  record = Record([])
+  var replay = record.replay(draw, seed)
+  for _ in 0..64 { _ = replay.roll_named("toss", [("0", 1.0), ("1", 1.0)]) }
+  replay.outcomes
+}
+
+test "every bit of the seed and of the draw counts for named rolls too" (draw: Int, seed: Int) {
+  expect not has_repeat(neighbors(seed, 64).flat_map(other => named_tosses(draw, other)))
+  expect not has_repeat(neighbors(draw, 62).flat_map(other => named_tosses(other, seed)))
+}
