@@ -2,6 +2,7 @@
 import sameluck { Record, Step }
 
 data Unfair { what: Text, count: Int, mean: F64 }
+data TooSlow { what: Text, took: Duration }
 
 // Allows four standard errors.
 fn check(what: Str, count: Int, tries: Int, chance: F64) {
@@ -42,8 +43,54 @@ fn one_in_a_million() {
   check("a rare outcome", count, draws, 1e-6)
 }
 
+// Every step has a name of its own, and the policy rolls them backward.
+fn many_events() {
+  (count, draws) = (100_000, 10)
+  options: List<(Text, F64)> = [("miss", 0.7), ("hit", 0.3)]
+  start = Clock.monotonic()
+  record = Record(List.filled_by(count, at => Step.named("shot {at}", options, options[at % 2].0)))
+  report = record.what_if(0, (edit replay) => {
+    for at in reverse 0..count { _ = replay.roll_named("shot {at}", options) }
+    0
+  }, draws)
+
+  took = Clock.monotonic() - start
+  if took >= 10s { fail TooSlow { what: "many events", took } }
+  check("unchanged steps", report.step_counts.count(step => step.same == draws), count, 1.0)
+}
+
+// One event has a million steps, and the policy puts an event that's new to it between each two.
+fn many_repeats() {
+  count = 1_000_000
+  record = Record(List.filled(count, Step.named("shot", [("miss", 0.7), ("hit", 0.3)], "miss")))
+  report = record.what_if(0, (edit replay) => {
+    for at in 0..count {
+      _ = replay.roll_named("shot", [("hit", 0.65), ("miss", 0.35)])
+      _ = replay.roll_named("new {at}", [("only", 1.0)])
+    }
+
+    0
+  }, 1)
+
+  check("repeats", report.step_counts.sum(step => step.different), count, 0.5)
+  check("unknown events", report.unknown_events.size, count, 1.0)
+}
+
+// As in `wide_step`, with the options listed backward.
+fn wide_named_step() {
+  (count, draws) = (100_000, 200)
+  options = List.filled_by(count, option => ("card {option}", 1.0))
+  record = Record([Step.named("deal", options, "card 0")])
+  new_options = [("joker", F64(count))] + options.reversed()
+  report = record.what_if("card 0", (edit replay) => replay.roll_named("deal", new_options), draws)
+  check("many named options", report.changed_count, draws, 0.5)
+}
+
 fn main() {
   long_record()
   wide_step()
   one_in_a_million()
+  many_events()
+  many_repeats()
+  wide_named_step()
 }
