@@ -199,7 +199,7 @@ pub proof fn winners_agree(
 
 // If distance a is covered first at one pair of speeds and b at another, and they aren't both ties,
 // then b's speed has grown relative to a's.
-proof fn overtaking_takes_speed(a: Int, b: Int, before: (Int, Int), after: (Int, Int)) {
+pub proof fn overtaking_takes_speed(a: Int, b: Int, before: (Int, Int), after: (Int, Int)) {
   require a >= 0, b >= 0, before.0 > 0, before.1 > 0, after.0 > 0, after.1 > 0
   require a * before.1 <= b * before.0, b * after.0 <= a * after.1
   require a * before.1 < b * before.0 or b * after.0 < a * after.1
