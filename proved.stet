@@ -1,20 +1,53 @@
 // Laws about several calls. This file is only here for its proofs, and users can't import it.
 import ./amount
+import ./named_luck { has_improved_by_name }
 import ./odds { can_roll, has_improved }
-import ./sameluck { Draws, Record, Refusal, Replay, Report, Step }
+import ./sameluck {
+  Draws, NamedOutcome, Record, Refusal, Replay, Report, Step, can_roll_named, named_odds,
+}
 
-// Unchanged odds are never refused, and reproduce the record exactly, whatever luck is drawn.
-pub fn replay_unchanged(record: Record, draw: Int, seed: Int) -> Bool {
+// Unchanged odds are never refused, and reproduce the record exactly, whatever luck is drawn. Each
+// named step is rolled with its item of `options`, which may list the same odds in any way.
+pub fn replay_unchanged(
+  record: Record,
+  options: [List<(Text, F64)>],
+  draw: Int,
+  seed: Int,
+) -> Bool {
+  require options.size == record.steps.size
+  proved require every at, step in record.steps { has_same_odds(step, options[at]) }
+
   claim succeeds and result
 
   var replay = record.replay(draw, seed)
   for at, step in record.steps {
-    invariant replay.outcomes == record.outcomes()[..at]
+    invariant identical(replay.record.steps, record.steps) and replay.outcomes.size == at
+    invariant every event: Str? {
+      replay.roll_count(event) == sameluck.rows_before(record.steps, at, event)
+    }
 
-    _ = replay.roll(step.odds)
+    invariant every earlier in 0..at {
+      sameluck.repeats_step(replay.outcomes, replay.names, earlier, record.steps[earlier])
+    }
+
+    proof sameluck.row_meets_its_step(record.steps, at)
+    is_same = if step.event() is some(event) {
+      step.outcome_name() == replay.roll_named(event, options[at])
+    } else {
+      replay.roll(step.odds) == step.outcome
+    }
+
+    if not is_same { return false }
   }
 
-  replay.outcomes == record.outcomes() and replay.departure() is none
+  replay.departure() is none
+}
+
+spec fn has_same_odds(step: Step, options: [(Text, F64)]) -> Bool {
+  event = step.event() else return true
+  can_roll_named(event, options) and every name: Str {
+    named_odds(options).weight(name) == step.with_names(step.odds).weight(name)
+  }
 }
 
 // Nobody who would have done the same again is told that it might have ended differently.
@@ -59,19 +92,31 @@ pub fn luck_ignores_the_policy(
   first.roll(next) == second.roll(next)
 }
 
-// Two policies meet the same luck at every step, whatever each rolled or had refused before it.
-// They only get different outcomes there if the second's odds improved relative to the first's.
+// Anything that a policy can ask of a replay, with good odds and names or bad.
+pub type Roll = unnamed(List<F64>) | named(Text, List<(Text, F64)>)
+
+// How many of these are rolls of this event that aren't refused.
+spec fn count_accepted(past: [Roll], event: Str?) -> Int {
+  past.count(roll => match roll {
+    :unnamed(odds) => event is none and can_roll(odds)
+    :named(name, options) => event == name and can_roll_named(name, options)
+  })
+}
+
+// Two policies meet the same luck at their nth unnamed roll, whatever each rolled or had refused
+// before it. They only get different outcomes there if the second's odds improved relative to the
+// first's.
 pub fn policies_meet_the_same_luck(
   record: Record,
-  one_past: [List<F64>],
-  other_past: [List<F64>],
+  one_past: [Roll],
+  other_past: [Roll],
   one_odds: [F64],
   other_odds: [F64],
   draw: Int,
   seed: Int,
 ) -> ProofOnly<Bool> {
-  spec at = one_past.count(odds => can_roll(odds))
-  spec is_same_step = at == other_past.count(odds => can_roll(odds))
+  spec at = count_accepted(one_past, none)
+  spec is_same_step = at == count_accepted(other_past, none)
 
   claim if is_same_step and can_roll(one_odds) and can_roll(other_odds) { succeeds and result }
 
@@ -86,14 +131,100 @@ pub fn policies_meet_the_same_luck(
   proof_only(one == other or has_improved(other, one, one_odds, other_odds))
 }
 
-// Any replay that a policy can reach, by rolling good odds and bad.
-fn after_rolling(record: Record, past: [List<F64>], draw: Int, seed: Int) -> Replay {
+// So they do at their nth roll of a named event. Only each name's weight counts, so the same odds
+// give the same outcome however their options are listed.
+pub fn events_meet_the_same_luck(
+  record: Record,
+  one_past: [Roll],
+  other_past: [Roll],
+  event: Str,
+  one_options: [(Text, F64)],
+  other_options: [(Text, F64)],
+  draw: Int,
+  seed: Int,
+) -> ProofOnly<Bool> {
+  spec nth = count_accepted(one_past, event)
+  spec is_same_roll = nth == count_accepted(other_past, event)
+  spec one_odds = named_odds(one_options)
+  spec other_odds = named_odds(other_options)
+
+  claim if is_same_roll
+      and can_roll_named(event, one_options)
+      and can_roll_named(event, other_options) {
+    succeeds and result
+  }
+
+  var first = after_rolling(record, one_past, draw, seed)
+  var second = after_rolling(record, other_past, draw, seed)
+  one = first.roll_named(event, one_options)
+  other = second.roll_named(event, other_options)
+  proof if is_same_roll {
+    sameluck.fated_names_agree(
+      one, one_odds, other, other_odds, record.steps, event, nth, draw, seed,
+    )
+  }
+
+  proof_only(one == other or has_improved_by_name(other, one, one_odds, other_odds))
+}
+
+// Said without a word about weights: two rolls that list the same options, in any order, agree.
+pub fn order_of_options_is_ignored(
+  record: Record,
+  one_past: [Roll],
+  other_past: [Roll],
+  event: Str,
+  options: [(Text, F64)],
+  shuffled: [(Text, F64)],
+  draw: Int,
+  seed: Int,
+) -> Bool {
+  spec nth = count_accepted(one_past, event)
+
+  proved require nth == count_accepted(other_past, event)
+  proved require every option in options {
+    any other in shuffled { identical(option, other) }
+  }
+
+  proved require every option in shuffled {
+    any other in options { identical(option, other) }
+  }
+
+  claim if succeeds { result }
+
+  var first = after_rolling(record, one_past, draw, seed)
+  var second = after_rolling(record, other_past, draw, seed)
+  one = first.roll_named(event, options)
+  other = second.roll_named(event, shuffled)
+  proof sameluck.fated_names_agree(
+    one,
+    named_odds(options),
+    other,
+    named_odds(shuffled),
+    record.steps,
+    event,
+    nth,
+    draw,
+    seed,
+  )
+  one == other
+}
+
+// Any replay that a policy can reach.
+fn after_rolling(record: Record, past: [Roll], draw: Int, seed: Int) -> Replay {
   claim identical(result.record.steps, record.steps) and result.has_luck(draw, seed)
-  claim result.outcomes.size == past.count(odds => can_roll(odds))
+  claim every event: Str? { result.roll_count(event) == count_accepted(past, event) }
 
   var replay = record.replay(draw, seed)
-  for odds in past {
-    _ = replay.roll(odds) catch _ { continue }
+  for at, roll in past {
+    invariant identical(replay.record.steps, record.steps) and replay.has_luck(draw, seed)
+    invariant every event: Str? {
+      replay.roll_count(event) == count_accepted(past[..at], event)
+    }
+
+    match roll {
+      :unnamed(odds) => _ = replay.roll(odds) catch _ { continue }
+      :named(event, options) => _ = replay.roll_named(event, options) catch _ { continue }
+    }
   }
 
   replay
@@ -132,7 +263,7 @@ pub fn what_if_reports_each_call(
 ) -> Bool {
   claim result
 
-  var calls = List<(List<Int>, Int)>(), failure: Refusal? = none
+  var calls = List<(List<Int>, List<NamedOutcome?>, Int)>(), failure: Refusal? = none
   report = record.what_if(actual_ending, (edit replay) => {
     // This is part of the law, and not a step toward it. It says what each call is given.
     prove failure is none
@@ -145,12 +276,12 @@ pub fn what_if_reports_each_call(
       fail e
     }
 
-    calls.push((replay.outcomes, ending))
+    calls.push((replay.outcomes, replay.names, ending))
     ending
   }, draws, seed) catch e {
     return failure == e
   }
 
-  reported = report.histories.map(history => (history.outcomes, history.ending))
+  reported = report.histories.map(history => (history.outcomes, history.names, history.ending))
   failure is none and calls.size == draws and reported == calls
 }

@@ -11,14 +11,16 @@ must terminate
 import random
 import splitmix
 
-import ./events
+import ./events { find_nth, rank }
 import ./luck
-import ./named_luck { NamedOdds }
+import ./named_luck { has_improved_by_name }
 import ./names { event_at, name_at, names_of, outcome_at, weights_of }
 import ./odds {
   can_roll, fault_in_observation, fault_in_odds, has_improved, has_only_weights, is_possible,
 }
 import ./sequence { advanced, first_number, nth_number, stream }
+
+pub type NamedOdds = named_luck.NamedOdds
 
 // One random event that was observed. `odds` has a weight for each option, and needn't add up to 1.
 // `outcome` is the position of the option that came up, counting from 0.
@@ -29,6 +31,13 @@ pub type NamedOutcome = names.NamedOutcome
 
 // A step of a named event. Each option is a name and a weight, and `outcome` is one of the names.
 pub fn Step.named(event: Str, options: [(Text, F64)], outcome: Str) -> Step {
+  claim result.event() == event and result.outcome_name() == outcome
+  claim every at, option in options {
+    result.option_name(at) == option.0 and identical(result.odds.get(at), option.1)
+  }
+
+  claim result.odds.size == options.size
+
   var listed = names_of(event, options)
   position = listed.options.find(outcome) else options.size
 
@@ -41,10 +50,14 @@ pub fn Step.named(event: Str, options: [(Text, F64)], outcome: Str) -> Step {
 pub fn Step.event(self) -> Str? { (try @names).event }
 
 // The name of its outcome, or none if it's unnamed.
-pub fn Step.outcome_name(self) -> Str? { try (try @names).options.get(@outcome) }
+pub fn Step.outcome_name(self) -> Str? { @option_name(@outcome) }
 
-fn Step.named_odds(self) -> NamedOdds {
-  NamedOdds { options: (@names else never).options, odds: @odds }
+// The name of the option at this position, or none if it's unnamed or there's no such option.
+pub fn Step.option_name(self, option: Int) -> Str? { try (try @names).options.get(option) }
+
+// These odds, with the step's names for their options.
+internal fn Step.with_names(self, odds: [F64]) -> NamedOdds {
+  NamedOdds { options: if @names is some(listed) { listed.options } else { [] }, odds }
 }
 
 fn Step.fault(self) -> Reason? {
@@ -65,6 +78,7 @@ Refusal is Shown {
 // What really happened.
 pub type Record { pub readonly steps: List<Step>, index: events.Index }
   claim every step in @steps { step.could_happen() }
+  claim @index.is_of(step_events(@steps))
 
 Record is Equal
 
@@ -108,12 +122,33 @@ pub type Replay {
   draw: ProofOnly<Int>,
   seed: ProofOnly<Int>,
 }
+  claim @names.size <= @outcomes.size
+  claim every event: Str? { @counts.of(event) == @roll_count(event) }
+
   // Whatever has been rolled, each unnamed roll has used exactly one of this draw's numbers.
-  claim identical(@step_seeds, advanced(stream(@seed, @draw), count_rolls(@outcomes, @names, none)))
+  claim identical(@step_seeds, advanced(stream(@seed, @draw), @counts.of(none)))
+  claim @names_seed == nth_number(stream(@seed, @draw), 0)
   claim is_shared_start(@matched, @outcomes, @names, @record.steps)
 
 // Whether it was started with this draw and seed.
 pub spec fn Replay.has_luck(self, draw: Int, seed: Int) -> Bool { @draw == draw and @seed == seed }
+
+// How many of its rolls are of this event.
+pub spec fn Replay.roll_count(self, event: Str?) -> Int {
+  roll_events(@outcomes, @names).count_of(event)
+}
+
+// Whether it's `before` with one more roll, which is of this event.
+pub spec fn Replay.follows(self, before: Replay, event: Str?) -> Bool {
+  at = before.outcomes.size
+  @outcomes.size == at + 1
+    and @outcomes[..at] == before.outcomes
+    and event_at(@names, at) == event
+    and (every earlier in 0..at { name_at(@names, earlier) == name_at(before.names, earlier) })
+    and every other: Str? {
+      @roll_count(other) == before.roll_count(other) + Int(other == event)
+    }
+}
 
 // Starts an alternative history. Each of a seed's 2^62 draws is an independent guess at the hidden
 // luck, and the same two numbers always give the same luck, whatever odds are rolled with it.
@@ -142,7 +177,7 @@ pub fn Record.replay(self, draw: Int, seed: Int = 0) -> Replay {
 // record has no unnamed step left, the luck is fresh.
 pub fn Replay.roll(edit self, odds: [F64]) -> Int fails Refusal {
   spec at = (old @outcomes).size
-  spec nth = count_rolls(old @outcomes, old @names, none)
+  spec nth = (old self).roll_count(none)
 
   claim succeeds == can_roll(odds)
   claim if fails Refusal { step, .. } { step == at and identical(self, old self) }
@@ -151,6 +186,7 @@ pub fn Replay.roll(edit self, odds: [F64]) -> Int fails Refusal {
     @outcomes == old @outcomes + [result] and is_possible(odds, result)
   }
 
+  claim if succeeds { @follows(old self, none) }
   claim if succeeds and nth_step(@record.steps, none, nth) is some(met) { met.allows(result, odds) }
   claim @has_luck(old @draw, old @seed)
   claim if succeeds { is_fated(result, odds, @record.steps, nth, @draw, @seed) }
@@ -167,6 +203,7 @@ pub fn Replay.roll(edit self, odds: [F64]) -> Int fails Refusal {
 
   if @matched == @outcomes.size and @record.has_at(@matched, outcome, none) { @matched += 1 }
   @outcomes.push(outcome)
+  proof one_more_roll(old @outcomes, old @names, @outcomes, @names)
   outcome
 }
 
@@ -174,11 +211,28 @@ pub fn Replay.roll(edit self, odds: [F64]) -> Int fails Refusal {
 // They're matched with the record's by name, and one that either side leaves off has a weight of
 // zero there. Once the record has no step of this event left, the luck is fresh.
 pub fn Replay.roll_named(edit self, event: Str, options: [(Text, F64)]) -> Text fails Refusal {
-  listed = names_of(event, options)
-  odds = weights_of(options)
-  if fault_in_roll(odds, listed) is some(reason) { fail Refusal { step: @outcomes.size, reason } }
+  spec at = (old @outcomes).size
+  spec nth = (old self).roll_count(event)
+  spec rolled = named_odds(options)
 
-  options[@roll_listed(listed, odds)].0
+  claim succeeds == can_roll_named(event, options)
+  claim if fails Refusal { step, .. } { step == at and identical(self, old self) }
+  claim identical(@record.steps, (old self).record.steps)
+  claim if succeeds { @follows(old self, event) and @outcome_name(at) == result }
+  claim if succeeds {
+    options.get(@outcomes[at]) is some((name, weight)) and name == result and weight > 0.0
+  }
+
+  claim if succeeds and nth_step(@record.steps, event, nth) is some(met) {
+    met.allows_by_name(result, rolled)
+  }
+
+  claim @has_luck(old @draw, old @seed)
+  claim if succeeds {
+    is_fated_by_name(result, rolled, @record.steps, event, nth, @draw, @seed)
+  }
+
+  options[@roll_listed(names_of(event, options), weights_of(options))].0
 }
 
 fn fault_in_roll(odds: [F64], listed: read Names?) -> Reason? {
@@ -186,13 +240,47 @@ fn fault_in_roll(odds: [F64], listed: read Names?) -> Reason? {
   (listed else return in_weights).fault(odds.size, in_weights)
 }
 
-fn Replay.roll_listed(edit self, listed: Names, odds: [F64]) -> Int {
+// Returns the outcome's position among the listed options.
+fn Replay.roll_listed(edit self, listed: Names, odds: [F64]) -> Int fails Refusal {
+  spec at = (old @outcomes).size
+  spec earlier = (old self).roll_count(listed.event)
+  spec given = NamedOdds { options: listed.options, odds }
+
+  claim succeeds == (listed.fit(odds.size) and can_roll(odds))
+  claim if fails Refusal { step, .. } { step == at and identical(self, old self) }
+  claim identical(@record.steps, (old self).record.steps) and @has_luck(old @draw, old @seed)
+  claim if succeeds {
+    @outcomes == old @outcomes + [result] and is_possible(odds, result)
+  }
+
+  claim if succeeds {
+    @follows(old self, listed.event) and @outcome_name(at) == listed.options[result]
+  }
+
+  claim if succeeds and nth_step(@record.steps, listed.event, earlier) is some(met) {
+    met.allows_by_name(listed.options[result], given)
+  }
+
+  claim if succeeds {
+    is_fated_by_name(
+      listed.options[result],
+      given,
+      @record.steps,
+      listed.event,
+      earlier,
+      @draw,
+      @seed,
+    )
+  }
+
+  if fault_in_roll(odds, listed) is some(reason) { fail Refusal { step: @outcomes.size, reason } }
+
   nth = @counts.next(listed.event)
   seed = seed_for(listed.event, nth, @names_seed)
   rolled = NamedOdds { options: listed.options, odds }
   outcome = if @record.index.find(listed.event, nth) is some(met) {
     step = @record.steps[met]
-    named_luck.replay_step(step.named_odds(), step.outcome, rolled, seed)
+    named_luck.replay_step(step.with_names(step.odds), step.outcome, rolled, seed)
   } else {
     named_luck.unrecorded_step(rolled, seed)
   }
@@ -202,6 +290,7 @@ fn Replay.roll_listed(edit self, listed: Names, odds: [F64]) -> Int {
   @names.grow_to(@outcomes.size, none)
   @names.push(name)
   @outcomes.push(outcome)
+  proof one_more_roll(old @outcomes, old @names, @outcomes, @names)
   outcome
 }
 
@@ -294,6 +383,11 @@ pub fn Record.what_if<Ending: Owned + Equal, E>(
       and counts_departures(result.departure_counts, result.histories)
   }
 
+  claim if succeeds { counts_steps(result.step_counts, result.histories, @steps) }
+  claim if succeeds {
+    lists_unknown(result.unknown_events, result.histories, @steps)
+  }
+
   var histories = List<History<Ending>>()
   for draw in 0..draws {
     var replay = @replay(draw, seed)
@@ -335,6 +429,10 @@ pub fn Record.what_if_odds<Ending: Owned + Equal>(
   }
 
   claim if succeeds {
+    every history in result.histories { follows_record(history.outcomes, history.names, @steps) }
+  }
+
+  claim if succeeds {
     every draw, history in result.histories {
       are_fated(history.outcomes, new_odds, @steps, draw, seed)
     }
@@ -344,6 +442,11 @@ pub fn Record.what_if_odds<Ending: Owned + Equal>(
     has_true_departures(result.histories, @steps)
       and result.departure_counts.size == @steps.size + 1
       and counts_departures(result.departure_counts, result.histories)
+  }
+
+  claim if succeeds { counts_steps(result.step_counts, result.histories, @steps) }
+  claim if succeeds {
+    lists_unknown(result.unknown_events, result.histories, @steps)
   }
 
   claim if succeeds {
@@ -364,17 +467,30 @@ pub fn Record.what_if_odds<Ending: Owned + Equal>(
 
 fn Replay.roll_all(edit self, new_odds: [List<F64>]) {
   require @outcomes.is_empty()
-  proved require can_replay(new_odds, @record.steps)
 
-  claim succeeds
-  claim if succeeds { obeys_odds(@outcomes, new_odds, (old self).record.steps) }
-  claim if succeeds {
-    are_fated(@outcomes, new_odds, (old self).record.steps, old @draw, old @seed)
-  }
+  spec steps = (old self).record.steps
+
+  claim succeeds == can_replay(new_odds, steps)
+  claim if succeeds { obeys_odds(@outcomes, new_odds, steps) }
+  claim if succeeds { follows_record(@outcomes, @names, steps) }
+  claim if succeeds { are_fated(@outcomes, new_odds, steps, old @draw, old @seed) }
 
   record = @record
   for at, odds in new_odds {
-    _ = if record.names_at(at) is some(listed) { @roll_listed(listed, odds) } else { @roll(odds) }
+    invariant identical(@record.steps, steps) and @has_luck(old @draw, old @seed)
+    invariant can_replay(new_odds[..at], steps)
+    invariant every event: Str? { @roll_count(event) == rows_before(steps, at, event) }
+    invariant obeys_odds(@outcomes, new_odds[..at], steps)
+    invariant follows_record(@outcomes, @names, steps)
+    invariant are_fated(@outcomes, new_odds[..at], steps, old @draw, old @seed)
+
+    proof row_meets_its_step(steps, at)
+    if record.names_at(at) is some(listed) {
+      outcome = @roll_listed(listed, odds)
+      proof names_keep_positions(steps[at], outcome, odds)
+    } else {
+      _ = @roll(odds)
+    }
   }
 }
 
@@ -398,14 +514,43 @@ fn count_departures(departures: [Int?], step_count: Size) -> List<Int> {
   counts
 }
 
-// How many of a history's rolls are of this event.
-pub spec fn count_rolls(outcomes: [Int], named: [NamedOutcome?], event: Str?) -> Int {
-  range_list(0, outcomes.size).count(at => event_at(named, at) == event)
+// The event of each step in a record, and of each roll in a history.
+pub spec fn step_events(steps: [Step]) -> [Str?] { steps.map(step => step.event()) }
+
+pub spec fn roll_events(outcomes: [Int], named: [NamedOutcome?]) -> [Str?] {
+  range_list(0, outcomes.size).map(at => event_at(named, at))
+}
+
+proof fn one_more_roll(
+  outcomes: [Int],
+  named: [NamedOutcome?],
+  next_outcomes: [Int],
+  next_named: [NamedOutcome?],
+) {
+  require next_outcomes.size == outcomes.size + 1
+  require every at in 0..outcomes.size { event_at(next_named, at) == event_at(named, at) }
+
+  claim roll_events(next_outcomes, next_named)
+    == roll_events(outcomes, named) + [event_at(next_named, outcomes.size)]
 }
 
 // The step that an event's nth roll meets, if there is one.
 pub spec fn nth_step(steps: [Step], event: Str?, nth: Int) -> Step? {
-  steps.filter(step => step.event() == event).get(nth)
+  at = find_nth(step_events(steps), event, nth) else return none
+  steps[at]
+}
+
+// A named roll's options, as a list of names and a list of weights.
+pub spec fn named_odds(options: [(Text, F64)]) -> NamedOdds {
+  NamedOdds { options: options.map(option => option.0), odds: options.map(option => option.1) }
+}
+
+// Whether no name is empty, no option is listed twice, and the weights can be rolled.
+pub spec fn can_roll_named(event: Str, options: [(Text, F64)]) -> Bool {
+  not event.is_empty()
+    and (every option in options { not option.0.is_empty() })
+    and names.are_distinct(named_odds(options).options)
+    and can_roll(named_odds(options).odds)
 }
 
 // Whether `outcome` is what these odds give in a draw's nth unnamed roll. Nothing that was rolled
@@ -423,6 +568,35 @@ pub spec fn is_fated(
   luck.wins_race(outcome, odds, step.odds, step.outcome, step_seed)
 }
 
+// The same for the nth roll of a named event.
+pub spec fn is_fated_by_name(
+  outcome: Str,
+  rolled: NamedOdds,
+  steps: [Step],
+  event: Str,
+  nth: Int,
+  draw: Int,
+  seed: Int,
+) -> Bool {
+  step_seed = named_seed(event, nth, draw, seed)
+  if nth_step(steps, event, nth) is some(step) {
+    named_luck.wins_race(
+      outcome,
+      rolled,
+      step.with_names(step.odds),
+      step.outcome_name(),
+      step_seed,
+    )
+  } else {
+    named_luck.wins_race(outcome, rolled, NamedOdds { options: [], odds: [] }, none, step_seed)
+  }
+}
+
+spec fn named_seed(event: Str, nth: Int, draw: Int, seed: Int) -> u64 {
+  named_luck.number_for(event, nth_number(stream(seed, draw), 0)) +% u64.wrap(nth)
+}
+
+// Whether each row of a table got what a policy would get by rolling it in the record's order.
 pub spec fn are_fated(
   outcomes: [Int],
   new_odds: [List<F64>],
@@ -431,7 +605,75 @@ pub spec fn are_fated(
   seed: Int,
 ) -> Bool {
   outcomes.size == new_odds.size
-    and every at, outcome in outcomes { is_fated(outcome, new_odds[at], steps, at, draw, seed) }
+    and every at, outcome in outcomes { is_row_fated(outcome, new_odds[at], steps, at, draw, seed) }
+}
+
+spec fn is_row_fated(
+  outcome: Int,
+  odds: [F64],
+  steps: [Step],
+  at: Int,
+  draw: Int,
+  seed: Int,
+) -> Bool {
+  event = row_event(steps, at)
+    else return is_fated(outcome, odds, steps, rows_before(steps, at, none), draw, seed)
+  name = steps[at].option_name(outcome) else return false
+  is_fated_by_name(
+    name,
+    steps[at].with_names(odds),
+    steps,
+    event,
+    rows_before(steps, at, event),
+    draw,
+    seed,
+  )
+}
+
+// Whether each roll has its step's event and names its options as that does, and any others are
+// unnamed.
+pub spec fn follows_record(outcomes: [Int], named: [NamedOutcome?], steps: [Step]) -> Bool {
+  every at, outcome in outcomes {
+    event_at(named, at) == row_event(steps, at)
+      and (at >= steps.size or outcome_at(named, at) == steps[at].option_name(outcome))
+  }
+}
+
+spec fn row_event(steps: [Step], at: Int) -> Str? {
+  if 0 <= at < steps.size { steps[at].event() } else { none }
+}
+
+// How many of a table's rows before this one are rolls of this event.
+internal spec fn rows_before(steps: [Step], at: Int, event: Str?) -> Int {
+  if at <= 0 {
+    0
+  } else {
+    rows_before(steps, at - 1, event) + Int(row_event(steps, at - 1) == event)
+  }
+}
+
+internal proof fn row_meets_its_step(steps: [Step], at: Int) {
+  require at >= 0
+
+  spec event = row_event(steps, at)
+
+  claim find_nth(step_events(steps), event, rows_before(steps, at, event))
+    == if at < steps.size { some(at) } else { none }
+
+  rows_count_steps(steps, at, event)
+  if at < steps.size { events.rank_is_found(step_events(steps), at) }
+}
+
+proof fn rows_count_steps(steps: [Step], at: Int, event: Str?) {
+  require at >= 0
+
+  claim if at <= steps.size {
+    rows_before(steps, at, event) == step_events(steps)[..at].count_of(event)
+  } else {
+    rows_before(steps, at, event) >= step_events(steps).count_of(event)
+  }
+
+  if at > 0 { rows_count_steps(steps, at - 1, event) }
 }
 
 // With the luck of one step, an outcome only gives way to one whose odds improved relative to it.
@@ -457,6 +699,41 @@ internal proof fn fated_outcomes_agree(
     luck.winners_agree(one, one_odds, other, other_odds, step.odds, step.outcome, step_seed)
   } else {
     luck.winners_agree(one, one_odds, other, other_odds, [], none, step_seed)
+  }
+}
+
+// The same for a named event.
+internal proof fn fated_names_agree(
+  one: Str,
+  one_odds: NamedOdds,
+  other: Str,
+  other_odds: NamedOdds,
+  steps: [Step],
+  event: Str,
+  nth: Int,
+  draw: Int,
+  seed: Int,
+) {
+  require is_fated_by_name(one, one_odds, steps, event, nth, draw, seed)
+  require is_fated_by_name(other, other_odds, steps, event, nth, draw, seed)
+
+  claim one == other or has_improved_by_name(other, one, one_odds, other_odds)
+
+  step_seed = named_seed(event, nth, draw, seed)
+  if nth_step(steps, event, nth) is some(step) {
+    recorded = step.with_names(step.odds)
+    named_luck.winners_agree(
+      one,
+      one_odds,
+      other,
+      other_odds,
+      recorded,
+      step.outcome_name(),
+      step_seed,
+    )
+  } else {
+    unrecorded = NamedOdds { options: [], odds: [] }
+    named_luck.winners_agree(one, one_odds, other, other_odds, unrecorded, none, step_seed)
   }
 }
 
@@ -532,6 +809,22 @@ pub spec fn is_first_departure(
 // one's.
 pub spec fn Step.allows(self, outcome: Int, new_odds: [F64]) -> Bool {
   outcome == @outcome or has_improved(outcome, @outcome, @odds, new_odds)
+}
+
+// The same for a named outcome.
+pub spec fn Step.allows_by_name(self, outcome: Str, rolled: NamedOdds) -> Bool {
+  observed = @outcome_name() else return false
+  outcome == observed or has_improved_by_name(outcome, observed, @with_names(@odds), rolled)
+}
+
+// With a step's own list of options, going by name and going by position are the same.
+proof fn names_keep_positions(step: Step, outcome: Int, odds: [F64]) {
+  require step.could_happen()
+
+  claim if step.option_name(outcome) is some(name)
+      and step.allows_by_name(name, step.with_names(odds)) {
+    step.allows(outcome, odds)
+  }
 }
 
 // Whether a step's weights are finite and not negative, its outcome's is above zero, and any names
