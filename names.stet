@@ -94,3 +94,16 @@ pub fn name_at(names: [NamedOutcome?], at: Int) -> read NamedOutcome? { try name
 pub fn event_at(names: [NamedOutcome?], at: Int) -> Str? { (try name_at(names, at)).event }
 
 pub fn outcome_at(names: [NamedOutcome?], at: Int) -> Str? { (try name_at(names, at)).outcome }
+
+// The same three for claims, whose lists have no limit to their size.
+pub spec fn name_in(names: [NamedOutcome?], at: Int) -> NamedOutcome? {
+  if 0 <= at < names.size { names[at] } else { none }
+}
+
+pub spec fn event_in(names: [NamedOutcome?], at: Int) -> Str? {
+  if name_in(names, at) is some(name) { name.event } else { none }
+}
+
+pub spec fn outcome_in(names: [NamedOutcome?], at: Int) -> Str? {
+  if name_in(names, at) is some(name) { name.outcome } else { none }
+}

@@ -14,7 +14,9 @@ import splitmix
 import ./events { find_nth, rank }
 import ./luck
 import ./named_luck { has_improved_by_name }
-import ./names { event_at, name_at, names_of, outcome_at, weights_of }
+import ./names {
+  event_at, event_in, name_at, name_in, names_of, outcome_at, outcome_in, weights_of,
+}
 import ./odds {
   can_roll, fault_in_observation, fault_in_odds, has_improved, has_only_weights, is_possible,
 }
@@ -143,8 +145,8 @@ pub spec fn Replay.follows(self, before: Replay, event: Str?) -> Bool {
   at = before.outcomes.size
   @outcomes.size == at + 1
     and @outcomes[..at] == before.outcomes
-    and event_at(@names, at) == event
-    and (every earlier in 0..at { name_at(@names, earlier) == name_at(before.names, earlier) })
+    and event_in(@names, at) == event
+    and (every earlier in 0..at { name_in(@names, earlier) == name_in(before.names, earlier) })
     and every other: Str? {
       @roll_count(other) == before.roll_count(other) + Int(other == event)
     }
@@ -518,7 +520,7 @@ fn count_departures(departures: [Int?], step_count: Size) -> List<Int> {
 pub spec fn step_events(steps: [Step]) -> [Str?] { steps.map(step => step.event()) }
 
 pub spec fn roll_events(outcomes: [Int], named: [NamedOutcome?]) -> [Str?] {
-  range_list(0, outcomes.size).map(at => event_at(named, at))
+  range_list(0, outcomes.size).map(at => event_in(named, at))
 }
 
 proof fn one_more_roll(
@@ -528,10 +530,10 @@ proof fn one_more_roll(
   next_named: [NamedOutcome?],
 ) {
   require next_outcomes.size == outcomes.size + 1
-  require every at in 0..outcomes.size { event_at(next_named, at) == event_at(named, at) }
+  require every at in 0..outcomes.size { event_in(next_named, at) == event_in(named, at) }
 
   claim roll_events(next_outcomes, next_named)
-    == roll_events(outcomes, named) + [event_at(next_named, outcomes.size)]
+    == roll_events(outcomes, named) + [event_in(next_named, outcomes.size)]
 }
 
 // The step that an event's nth roll meets, if there is one.
@@ -634,8 +636,8 @@ spec fn is_row_fated(
 // unnamed.
 pub spec fn follows_record(outcomes: [Int], named: [NamedOutcome?], steps: [Step]) -> Bool {
   every at, outcome in outcomes {
-    event_at(named, at) == row_event(steps, at)
-      and (at >= steps.size or outcome_at(named, at) == steps[at].option_name(outcome))
+    event_in(named, at) == row_event(steps, at)
+      and (at >= steps.size or outcome_in(named, at) == steps[at].option_name(outcome))
   }
 }
 
@@ -773,11 +775,11 @@ pub spec fn counts_departures<Ending: Owned>(counts: [Int], histories: [History<
 // Whether the roll at `at` has this step's event and outcome. Named outcomes go by their names.
 pub spec fn repeats_step(outcomes: [Int], named: [NamedOutcome?], at: Int, step: Step) -> Bool {
   0 <= at < outcomes.size
-    and event_at(named, at) == step.event()
+    and event_in(named, at) == step.event()
     and if step.names is none {
       outcomes[at] == step.outcome
     } else {
-      outcome_at(named, at) == step.outcome_name()
+      outcome_in(named, at) == step.outcome_name()
     }
 }
 

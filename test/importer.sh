@@ -34,3 +34,5 @@ out/main | tail -n 1 | grep -x true
 # These say `must not panic`. The demo also prints floats, and so calls `is_finite`.
 release demo/main.stet
 release callers/strict.stet
+release callers/named.stet
+out/main | tail -n 1 | grep '"shot".*"Miss"'
