@@ -36,53 +36,98 @@ first departures, by step: [0, 1372, 1231, 0]
 ```
 That plan wins 75% of all games, but would have saved this one only about one time in four. [demo/main.stet](demo/main.stet) is a longer program, which compares four routes for a late parcel.
 
+## Name your events
+Another decision usually adds, drops or reorders events. Give them names, and each keeps its own luck wherever it comes.
+
+```stet
+import local/sameluck { Record, Step }
+
+const shot: List<(Text, F64)> = [("miss", 0.7), ("hit", 0.3)]
+
+fn main() {
+  // We hit two of ten shots, and lost. Three hits would have won.
+  observed = ["miss", "miss", "hit", "miss", "miss", "miss", "hit", "miss", "miss", "miss"]
+  record = Record(observed.map(outcome => Step.named("shot", shot, outcome)))
+
+  // What if we had tossed a coin first?
+  report = record.what_if("lost", (edit replay) => {
+    _ = replay.roll_named("toss", [("heads", 1.0), ("tails", 1.0)])
+    var hits = 0
+    for _ in 0..10 {
+      if replay.roll_named("shot", shot) == "hit" { hits += 1 }
+    }
+
+    if hits >= 3 { "won" } else { "lost" }
+  })
+
+  Console.print("the ending changes in {report.changed_count} of {report.histories.size} draws")
+  Console.print("the first shot goes the same way in {report.step_counts[0].same}")
+  Console.print("events that the record doesn't have: {report.unknown_events.join(", ")}")
+}
+```
+```text
+the ending changes in 0 of 10000 draws
+the first shot goes the same way in 10000
+events that the record doesn't have: toss
+```
+With no names at all, each shot would get the next one's luck, and the toss would seem to win about 30% of the time.
+
 ## The calls
 | Call | What it does |
 |-|-|
 | `Record(steps)` | Takes what happened. Each `Step` has its `odds`, and the position of its `outcome` among them. |
-| `record.what_if(actual_ending, policy)` | Calls your policy once for each draw. It calls `replay.roll(odds)` for each random event, and returns an ending, which is any value that has `==`. |
-| `record.what_if_odds(new_odds, ending_of)` | The same, for a list of odds for each step. `ending_of` turns a list of outcomes into an ending. |
-| `record.replay(draw)` | Starts a single history, which has `roll(odds)`, `outcomes` and `departure()`. |
+| `Step.named(event, options, outcome)` | Makes a named step. Each option is a name and a weight, and the outcome is one of the names. `event()`, `outcome_name()` and `option_name(n)` read them back. |
+| `record.what_if(actual_ending, policy)` | Calls your policy once for each draw. It calls `replay.roll(odds)` or `replay.roll_named(event, options)` for each random event, and returns an ending, which is any value that has `==`. |
+| `record.what_if_odds(new_odds, ending_of)` | The same, for a list of odds for each step. `ending_of` turns a list of outcomes into an ending. The nth row replays the nth step, named or not, with its options in their recorded order. Rows past the record's end are unnamed rolls. |
+| `record.replay(draw)` | Starts a single history, which has both kinds of roll, `outcomes`, `event(at)`, `outcome_name(at)` and `departure()`. |
 
 Both `what_if` calls take `draws` (10,000 by default), and all three take a `seed` (0). With one seed, history n of every policy meets the same luck, so you can compare policies draw by draw.
 
 | A `Report` has | Which is |
 |-|-|
-| `histories` | Each draw's `outcomes`, `ending` and `departure`. That's the first step whose outcome differs from the record's, or where one of the two stops before the other. It's none if they're the same. |
+| `histories` | Each draw's `outcomes`, `event(at)`, `outcome_name(at)`, `ending` and `departure`. That's the first position whose event or outcome differs from the record's, or where one of the two stops before the other. It's none if they're the same. |
 | `changed_count`, `change_rate()` | How often the ending differs from the actual one. The rate's standard error is at most 0.5 / √draws. |
 | `departure_counts` | How many histories first departed at each step. One more item counts those that matched the whole record and went on. |
+| `step_counts` | For each recorded step, how many histories met it and got the `same` outcome, met it and got a `different` one, or `never_met` it. |
+| `unknown_events` | Each event name that was rolled but is nowhere in the record, once, in order of first appearance. Look here for a misspelling. |
 
 - **Odds** are a weight for each option, and needn't add up to 1. Steps and options count from 0.
-- **Luck goes by position.** The nth roll meets the luck of the record's nth step, so give each option the same position in the old and new odds. An option that a list leaves off has a weight of zero. Rolls past the record's end get fresh luck. A policy that adds or skips a roll shifts the luck of all that follow.
+- **A name** is any text that isn't empty, compared exactly. Records and policies may mix named and unnamed steps.
+- **Luck goes by event.** The nth roll of an event meets the luck of the record's nth step of that event. Unnamed rolls and steps count as one more event, so adding or skipping an unnamed roll shifts the luck of the unnamed ones that follow.
+- **Named options are matched by name,** in any order, and unnamed ones by position. An option that either side leaves off has a weight of zero there.
+- **A roll with no step left to meet gets fresh luck,** as does an option that its step didn't list. With one draw and seed, every policy meets the same.
+- **`outcomes` holds positions,** each among the options as its own roll listed them, so compare named rolls by `outcome_name(at)`. That and `event(at)` are none for an unnamed roll.
 - **Endings are compared by `==`,** so one that is or holds a NaN always counts as changed.
 - **If you roll a record with this package, replay it with another seed.** The numbers that made it would bias its replay.
-- **A `Refusal`** has the `step` and a `reason`, and prints as "step 1: outcome 1 was observed, but had zero probability". An outcome that isn't an option is refused too, as are a weight that's negative or isn't finite, and new odds with no weight above zero.
+- **A `Refusal`** has the `step` and a `reason`, and prints as "step 1: outcome 1 was observed, but had zero probability". An outcome that isn't an option is refused too, as are a weight that's negative or isn't finite, and new odds with no weight above zero. So are an empty name, an option that's listed twice, and a row with more weights than its named step has options. With names, the reason is like `:named("shot", :repeated_option("hit"))`, which prints as `in "shot", option "hit" is listed twice`.
 - **Gumbel scores are an assumption** about how luck works, which no record can confirm. Other models fit the same odds and give other answers, and with three or more options, so do some that keep the rule about switching.
-- **A report keeps every history,** at 8 bytes or more for a step. For more than memory holds, loop over `record.replay(draw)`. 10,000 draws of 1,000 steps with four options take about two seconds.
+- **A report keeps every history,** at 8 bytes or more for a step. For more than memory holds, loop over `record.replay(draw)`. 10,000 draws of 1,000 steps with four options take about two seconds. With short names, that's about 100 bytes for a step, and four seconds.
 
 ## What's proved
 These hold for all weights, however large or small, since odds are compared with no rounding.
-- Unchanged odds reproduce the observed history exactly.
+- Unchanged odds reproduce the observed history exactly, however named options are listed.
 - An outcome switches to another only if that other's odds improved relative to its own.
-- No roll gives an outcome whose new weight is zero, and valid odds are never refused.
-- A record is accepted exactly when each of its steps could have happened. Otherwise the refusal names the first that couldn't.
-- With one draw and seed, every policy meets the same luck at every step, in the record or past its end, whatever it rolled or had refused earlier. The same odds give the same outcome there, and other odds only switch it to one whose odds improved relative to it.
-- `what_if` calls your policy once for each draw, on that draw's own replay, and reports exactly the outcomes that it left on that replay and the ending that it returned, or passes on its first failure. `what_if_odds` rolls its table with the same luck.
-- Each history's departure is right, and a report's `changed_count` and `departure_counts` are right for its histories.
+- No roll gives an outcome whose new weight is zero. A roll or a table is refused exactly when its odds or names aren't valid, and a refused roll changes nothing.
+- A record is accepted exactly when each of its steps could have happened and has valid names, if any. Otherwise the refusal names the first that fails.
+- With one draw and seed, every policy meets the same luck at its nth roll of an event, named or not and with or without a step to meet, whatever it rolled or had refused earlier. The same odds give the same outcome there, with named options in any order, and other odds only switch it to one whose odds improved relative to it.
+- `what_if` calls your policy once for each draw, on that draw's own replay, and reports exactly the outcomes and names that it left on that replay and the ending that it returned, or passes on its first failure. `what_if_odds` rolls its table with the same luck.
+- Each history's departure is right, and a report's `changed_count`, `departure_counts`, `step_counts` and `unknown_events` are right for its histories. Each step's three counts add up to the draws.
 - No call panics or loops forever, unless your own policy or `ending_of` does, `draws` is out of range, or memory runs out.
 
 The rules about reports are proved for any policy whose endings are Ints and whose failures are Refusals. The same code serves other types.
 
-**The proofs stop short of probability.** They show that each step and each option uses its own number from the generator for that draw and seed, that the total weight counts every option, and that each sum and product of weights loses at most one part in 2^52. They don't show that the generator's numbers are random, or that the formula turns them into fair Gumbel scores.
+**The proofs stop short of probability.** They show that each unnamed step and option uses its own number from the generator for that draw and seed, that a named option's number is a hash of its name, its event, the event's count of rolls, the draw and the seed, that the total weight counts every option, and that each sum and product of weights loses at most one part in 2^52. They don't show that the generator's numbers or the hashes are random, or that the formula turns them into fair Gumbel scores.
 
 ## What's checked at run time
 Only that `draws` is from 1 to 2^56, where your program passes it.
 
 ## What's only tested
 - That alternatives come up with the right frequencies. The tests compare them with chances worked out by hand, and with a plain version that draws Gumbel scores until they agree with the record. In separate cases, they reach 100,000 options, 70,000 steps and an outcome with a chance of one in a million.
-- That steps, options, draws and seeds are independent, that luck doesn't repeat, that every bit of a seed counts, and that evenly spaced seeds share no draws.
+- That steps, events, repeats of an event, options, draws and seeds are independent, that luck doesn't repeat, that every bit of a seed counts, and that evenly spaced seeds share no draws.
 - The range and the precision of the exponential numbers that scores are made from. No proof relies on either.
-- The reason in a refusal, and `change_rate()`.
-- That another project can release a program that uses the package. [test/importer.sh](test/importer.sh) releases the example above, the demo and the programs in callers/.
+- That a roll doesn't get slower as the record or the history grows. The tests reach 100,000 different events, a million repeats of one, and 100,000 named options.
+- That programs with no names get the answers that they got before there were names.
+- The reason in a refusal, the names that it prints, and `change_rate()`.
+- That another project can release a program that uses the package. [test/importer.sh](test/importer.sh) releases the examples above, the demo and the programs in callers/.
 
 `stet prove --thorough` checks the proofs, and `stet test --thorough --scripts` runs the tests, with the largest cases in [test/large.stet](test/large.stet).

@@ -12,15 +12,21 @@ stet new importer tool empty
 cd importer
 stet add "$package" local/sameluck
 
-# Prints README.md's block of code in this language.
+# Prints README.md's nth block of code in this language.
 readme_block() {
-  sed -n "/^\`\`\`$1\$/,/^\`\`\`\$/p" "$package/README.md" | sed '1d;$d'
+  awk -v start="\`\`\`$1" -v nth="$2" '
+    $0 == "```" { inside = 0 }
+    inside && count == nth { print }
+    $0 == start { inside = 1; count += 1 }
+  ' "$package/README.md"
 }
 
-readme_block stet > src/main.stet
-stet release
-out/main > printed.txt
-readme_block text | diff - printed.txt
+for example in 1 2; do
+  readme_block stet $example > src/main.stet
+  stet release
+  out/main > printed.txt
+  readme_block text $example | diff - printed.txt
+done
 
 # Releases a program from this project, which imports the package by its shorter name.
 release() {
