@@ -121,6 +121,7 @@ fn winner(distances: [Amount], rolled: NamedOdds, favorite: Str?) -> Int {
     if takes_lead {
       // Whatever beat the new leader would have beaten the last.
       prove every other in 0..option { not beats(distances, rolled, favorite, other, option) } by {
+        // Ties included, the options finish in one order.
         beating_is_transitive(distances, rolled, favorite, other, option, leader)
       }
 

@@ -216,7 +216,6 @@ fn after_rolling(record: Record, past: [Roll], draw: Int, seed: Int) -> Replay {
 
   var replay = record.replay(draw, seed)
   for at, roll in past {
-    invariant identical(replay.record.steps, record.steps) and replay.has_luck(draw, seed)
     invariant every event: Str? {
       replay.roll_count(event) == count_accepted(past[..at], event)
     }

@@ -24,7 +24,6 @@ fn Record.count_steps(self, histories: [Rolls]) -> List<StepCounts> {
   var totals =
     List.filled(@steps.size, StepCounts { same: 0, different: 0, never_met: histories.size })
   for done, rolls in histories {
-    invariant totals.size == @steps.size
     invariant every at, total in totals {
       total.same == histories[..done].count(it => fate(it.outcomes, it.names, @steps, at) is :same)
         and total.different
@@ -182,7 +181,6 @@ proof fn meeting_is_mutual(rolled: [Str?], steps: [Step], roll: Int) {
       == (find_nth(step_events(steps), rolled[roll], rank(rolled, roll)) == step)
   } by {
     events.rank_is_found(rolled, roll)
-    events.rank_is_found(step_events(steps), step)
   }
 }
 
