@@ -39,6 +39,8 @@ pub fn Step.named(event: Str, options: [(Text, F64)], outcome: Str) -> Step {
   }
 
   claim result.odds.size == options.size
+  claim result.could_happen()
+    == (can_roll_named(event, options) and named_odds(options).weight(outcome) > 0)
 
   var listed = names_of(event, options)
   position = listed.options.find(outcome) else options.size
@@ -302,10 +304,18 @@ fn seed_for(event: Str, nth: Int, names_seed: u64) -> u64 {
 }
 
 // The event of the roll at this position, or none if it's unnamed or there's no such roll.
-pub fn Replay.event(self, at: Int) -> Str? { event_at(@names, at) }
+pub fn Replay.event(self, at: Int) -> Str? {
+  claim result == event_in(@names, at)
+
+  event_at(@names, at)
+}
 
 // The name of that roll's outcome, or none likewise.
-pub fn Replay.outcome_name(self, at: Int) -> Str? { outcome_at(@names, at) }
+pub fn Replay.outcome_name(self, at: Int) -> Str? {
+  claim result == outcome_in(@names, at)
+
+  outcome_at(@names, at)
+}
 
 // Returns the first step at which this history differs from the record in its event or its outcome,
 // or none if they're the same. If one is only the start of the other, that's the step where the
@@ -345,10 +355,18 @@ pub data History<Ending: Owned> {
 }
 
 // The event of the roll at this position, or none if it's unnamed or there's no such roll.
-pub fn History.event(self, at: Int) -> Str? { event_at(@names, at) }
+pub fn History.event(self, at: Int) -> Str? {
+  claim result == event_in(@names, at)
+
+  event_at(@names, at)
+}
 
 // The name of that roll's outcome, or none likewise.
-pub fn History.outcome_name(self, at: Int) -> Str? { outcome_at(@names, at) }
+pub fn History.outcome_name(self, at: Int) -> Str? {
+  claim result == outcome_in(@names, at)
+
+  outcome_at(@names, at)
+}
 
 pub type Report<Ending: Owned> {
   pub readonly histories: List<History<Ending>>,  // One for each draw, in order.
