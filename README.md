@@ -128,6 +128,6 @@ Only that `draws` is from 1 to 2^56, where your program passes it.
 - That a roll doesn't get slower as the record or the history grows. The tests reach 100,000 different events, a million repeats of one, and 100,000 named options.
 - That programs with no names get the answers that they got before there were names.
 - The reason in a refusal, the names that it prints, and `change_rate()`.
-- That another project can release a program that uses the package. [test/importer.sh](test/importer.sh) releases the examples above, the demo and the programs in callers/.
+- That another project can release a program that uses the package. [test/importer.sh](test/importer.sh) releases the examples above and the demo, and [slow/callers.sh](slow/callers.sh) the programs in callers/.
 
-`stet prove --thorough` checks the proofs, and `stet test --thorough --scripts` runs the tests, with the largest cases in [test/large.stet](test/large.stet).
+`stet prove --thorough` checks the proofs, and `stet test --thorough --scripts` runs the tests, with the largest cases in [test/large.stet](test/large.stet). Neither runs `sh slow/callers.sh`, so run that too after changing a claim or any generic code.

@@ -1,5 +1,5 @@
 // A caller that uses names, rules out panics and endless loops, and rests its own claims on those
-// of each call. test/importer.sh releases it from another project.
+// of each call. slow/callers.sh releases it from another project.
 
 must not panic
 must terminate

@@ -1,5 +1,5 @@
 // A caller that rules out panics and endless loops, and rests its own claims on those of each call.
-// test/importer.sh releases it from another project.
+// slow/callers.sh releases it from another project.
 
 must not panic
 must terminate

@@ -3,14 +3,7 @@
 # checks generic code again for the caller's own types, which nothing inside this project shows.
 set -eu
 
-package=$PWD
-scratch=$(mktemp -d)
-trap 'rm -rf "$scratch"' EXIT
-
-cd "$scratch"
-stet new importer tool empty
-cd importer
-stet add "$package" local/sameluck
+. callers/project.sh
 
 # Prints README.md's nth block of code in this language.
 readme_block() {
@@ -28,17 +21,5 @@ for example in 1 2; do
   readme_block text $example | diff - printed.txt
 done
 
-# Releases a program from this project, which imports the package by its shorter name.
-release() {
-  sed 's|^import sameluck|import local/sameluck|' "$package/$1" > src/main.stet
-  stet release
-}
-
-release callers/endings.stet
-out/main | tail -n 1 | grep -x true
-
-# These say `must not panic`. The demo also prints floats, and so calls `is_finite`.
+# The demo says `must not panic`. It also prints floats, and so calls `is_finite`.
 release demo/main.stet
-release callers/strict.stet
-release callers/named.stet
-out/main | tail -n 1 | grep '"shot".*"Miss"'
