@@ -12,21 +12,27 @@ None.
 5. The luck is fair: alternatives come up as often as they would among all the Gumbel scores that
    agree with my record. Different events, repeats of an event and options have independent luck.
 6. The luck is fixed: with one draw and seed, every policy that I try meets the same luck. The nth
-   roll of an event under the same odds has the same outcome, whatever else my policy rolls, skips
-   or reorders, and however it orders named options. Unnamed rolls count as one more event.
+   roll of an event under the same odds has the same outcome, whatever else my policy rolls, skips,
+   reorders or takes back, and however it orders named options. Unnamed rolls count as one more
+   event.
 7. A report's first points of departure, and all of its counts, are true of the histories that I'm
    given.
-8. Each history is what my policy rolled and returned with that draw's luck.
+8. Each history is what my policy rolled, didn't take back and returned with that draw's luck.
 9. No record, names or odds that I pass can make a call panic or hang.
 10. I can release a program that imports the package, whatever its endings are, even under
     `must not panic`.
 11. A roll doesn't get slower as the record or the history grows, even if every step has a different
     name.
 12. If I use no names, a draw and a seed give the answers that they gave before there were names.
+13. Taking back removes exactly the last roll, and leaves the earlier ones as they were.
+14. If I never take a roll back, a draw and a seed give the answers that they gave before I could,
+    with names or without.
 
 ## Other rules
 - A roll that's refused changes nothing, uses up no luck and doesn't count as a roll of its event,
   so a policy may catch it and go on.
+- A roll that's taken back no longer counts as a roll of its event, so that event's next roll meets
+  the same luck again (rule 6). Taking back never gives a second chance at the same odds.
 - A step or a roll with a fault in both its names and its weights is refused for its names.
 - A table's row with more weights than its named step has options is refused, even if they're zero.
 - Weights are taken as exactly the floats that they are, and -0.0 is zero. In an exact tie, the
@@ -34,7 +40,9 @@ None.
 - Only events and outcomes decide a departure. A policy whose decisions differ but whose rolls don't
   has none, though its ending may change.
 - A history is what's on the policy's replay when it returns. Rolls on a copy of it aren't reported,
-  and a copy lets a policy see its luck in advance.
+  and nor are rolls that were taken back. Both let a policy see its luck in advance.
+- Once a named roll is taken back, a replay's `names` may end in nones, which read as unnamed rolls.
+  Dropping them each time would break rule 11. A report's histories never have them.
 - A seed has 2^62 different draws. Two whose numbers differ by a multiple of that share their luck.
 - A replay's `departure()` takes the same time however long its history is.
 - Asking for no draws is the caller's mistake, and panics.
