@@ -95,3 +95,15 @@ pub fn Counts.next(edit self, event: Str?) -> Int {
   count += 1
   count - 1
 }
+
+// Counts one roll fewer of an event, and returns how many are left.
+pub fn Counts.take_back(edit self, event: Str?) -> Int {
+  proved require @of(event) > 0
+
+  claim result == @of(event)
+  claim every other: Str? { @of(other) == (old self).of(other) - Int(other == event) }
+
+  edit count = if event is some(name) { @named.get(name) else never } else { @unnamed }
+  count -= 1
+  count
+}

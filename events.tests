@@ -24,3 +24,14 @@ test "each event's rolls are counted apart" (picks: List<u8>) {
     expect counts.next(event) == events[..at].count(other => other == event)
   }
 }
+
+test "taking back a roll lowers only its own event's count" (picks: List<u8>) {
+  events = events_from(picks)
+  var counts = Counts()
+  for event in events { _ = counts.next(event) }
+  for at, event in reverse events {
+    expect counts.take_back(event) == events[..at].count(other => other == event)
+  }
+
+  for event in some_events { expect counts.next(event) == 0 }
+}

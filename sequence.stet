@@ -1,4 +1,5 @@
-// Names each number that a generator will give, so that claims can say which one is used where.
+// Names each number that a generator will give, so that claims can say which one is used where, and
+// finds the way back to any of them.
 import random { Rng }
 import splitmix
 
@@ -30,4 +31,23 @@ pub fn stream(seed: Int, index: Int) -> Rng {
   claim terminates
 
   random.stream(splitmix.mix(u64.wrap(seed)), index)
+}
+
+// Gives a generator as it was after any number of calls. A generator can't step backward, so this
+// runs it again from its start, and keeps each state so that none is worked out twice. It costs
+// nothing until it's asked.
+pub type Rewinder { pub readonly start: Rng, states: List<Rng> }
+  claim every count, state in @states { identical(state, advanced(@start, count)) }
+
+pub fn Rewinder.new(start: Rng) -> Rewinder { Rewinder { start, states: [] } }
+
+// The generator after `count` calls of `next`.
+pub fn Rewinder.after(edit self, count: Size) -> Rng {
+  claim identical(result, advanced(@start, count)) and identical(@start, old @start)
+
+  while @states.size <= count {
+    @states.push(if @states.last() is some(last) { step(last).1 } else { @start })
+  }
+
+  @states[count]
 }
