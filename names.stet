@@ -88,7 +88,7 @@ fn Names.reword(self, reason: Reason) -> NamedReason? {
 // What a named roll gave.
 pub data NamedOutcome { event: Text, outcome: Text }
 
-// A history's list of names ends at its last named roll, so that one with no names takes no room.
+// A list of names may end at its last named roll, so that a history with no names takes no room.
 pub fn name_at(names: [NamedOutcome?], at: Int) -> read NamedOutcome? { try names.get(at) }
 
 pub fn event_at(names: [NamedOutcome?], at: Int) -> Str? { (try name_at(names, at)).event }
@@ -106,4 +106,11 @@ pub spec fn event_in(names: [NamedOutcome?], at: Int) -> Str? {
 
 pub spec fn outcome_in(names: [NamedOutcome?], at: Int) -> Str? {
   if name_in(names, at) is some(name) { name.outcome } else { none }
+}
+
+// Drops the nones that follow the last named roll.
+pub fn trimmed(take names: List<NamedOutcome?>) -> List<NamedOutcome?> {
+  last_named = names.find_last_where(name => name is not none) else return []
+  names.truncate(last_named + 1)
+  names
 }

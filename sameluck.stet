@@ -20,7 +20,7 @@ import ./names {
 import ./odds {
   can_roll, fault_in_observation, fault_in_odds, has_improved, has_only_weights, is_possible,
 }
-import ./sequence { advanced, first_number, nth_number, stream }
+import ./sequence { Rewinder, advanced, first_number, nth_number, stream }
 
 pub type NamedOdds = named_luck.NamedOdds
 
@@ -115,13 +115,15 @@ pub fn Record.outcomes(self) -> List<Int> {
 pub type Replay {
   pub readonly record: read Record,
 
-  // What has been rolled so far. Each outcome is a position among the options of its own roll.
+  // What has been rolled and not taken back. Each outcome is a position among the options of its
+  // own roll.
   pub readonly outcomes: List<Int>,
-  pub readonly names: List<NamedOutcome?>,  // Their names, as far as the last named roll.
+  pub readonly names: List<NamedOutcome?>,  // Their names, at least to the last named roll.
 
   matched: Size,  // How many rolls came before any departure.
   counts: events.Counts,
   step_seeds: random.Rng,  // For the unnamed rolls.
+  rewinder: Rewinder,      // Winds `step_seeds` back.
   names_seed: u64,
   draw: ProofOnly<Int>,
   seed: ProofOnly<Int>,
@@ -129,8 +131,10 @@ pub type Replay {
   claim @names.size <= @outcomes.size
   claim every event: Str? { @counts.of(event) == @roll_count(event) }
 
-  // Whatever has been rolled, each unnamed roll has used exactly one of this draw's numbers.
+  // Whatever has been rolled, each unnamed roll that's left has used exactly one of this draw's
+  // numbers.
   claim identical(@step_seeds, advanced(stream(@seed, @draw), @counts.of(none)))
+  claim identical(@rewinder.start, stream(@seed, @draw))
   claim @names_seed == nth_number(stream(@seed, @draw), 0)
   claim is_shared_start(@matched, @outcomes, @names, @record.steps)
 
@@ -170,6 +174,7 @@ pub fn Record.replay(self, draw: Int, seed: Int = 0) -> Replay {
     matched: 0,
     counts: events.Counts(),
     step_seeds,
+    rewinder: Rewinder(step_seeds),
     names_seed: first_number(step_seeds),
     draw: proof_only(draw),
     seed: proof_only(seed),
@@ -303,6 +308,23 @@ fn seed_for(event: Str, nth: Int, names_seed: u64) -> u64 {
   named_luck.number_for(event, names_seed) +% u64.wrap(nth)
 }
 
+// Removes the last roll from the history, named or not, and returns whether there was one. Its luck
+// is put back, so the next roll of that event meets the same luck again.
+pub fn Replay.take_back(edit self) -> Bool {
+  if @outcomes.pop() is none { return false }
+
+  at = @outcomes.size
+  event = event_at(@names, at)
+  nth = @counts.take_back(event)
+  if event is none { @step_seeds = @rewinder.after(nth) }
+  @matched = min(@matched, at)
+
+  // Any nones before it stay. Otherwise each named roll that's tried after a long run of unnamed
+  // ones would have to fill that run in again.
+  @names.truncate(at)
+  true
+}
+
 // The event of the roll at this position, or none if it's unnamed or there's no such roll.
 pub fn Replay.event(self, at: Int) -> Str? {
   claim result == event_in(@names, at)
@@ -346,7 +368,8 @@ fn Record.has_at(self, at: Int, outcome: Int, name: read NamedOutcome?) -> Bool 
 // How many alternative histories to draw.
 pub type Draws = Size where it >= 1
 
-// What might have happened. `outcomes`, `departure` and `names` are as in a `Replay`.
+// What might have happened. `outcomes`, `departure` and `names` are as in a `Replay`, and `names`
+// ends at the last named roll.
 pub data History<Ending: Owned> {
   outcomes: List<Int>,
   departure: Int?,
@@ -387,7 +410,8 @@ pub fn Report.change_rate(self) -> F64 { F64(@changed_count) / F64(@histories.si
 //
 // The policy is called once for each draw. It plays from the first step, calls `roll` or
 // `roll_named` for each random event, and returns how things ended. It may choose its odds by what
-// it has rolled so far, and stop before or after the record does. If it fails, so does this call.
+// it has rolled so far, take rolls back, and stop before or after the record does. Its history is
+// what's left when it returns. If it fails, so does this call.
 pub fn Record.what_if<Ending: Owned + Equal, E>(
   self,
   actual_ending: Ending,
@@ -412,10 +436,11 @@ pub fn Record.what_if<Ending: Owned + Equal, E>(
   for draw in 0..draws {
     var replay = @replay(draw, seed)
     ending = policy(edit replay)
+    named = names.trimmed(replay.names)
 
     // The replay's own departure wouldn't do, since a policy can swap in another record's replay.
-    departure = @departure_of(replay.outcomes, replay.names)
-    histories.push(History { outcomes: replay.outcomes, departure, ending, names: replay.names })
+    departure = @departure_of(replay.outcomes, named)
+    histories.push(History { outcomes: replay.outcomes, departure, ending, names: named })
   }
 
   changed_count = histories.count(history => history.ending != actual_ending)
