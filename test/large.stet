@@ -86,6 +86,33 @@ fn wide_named_step() {
   check("many named options", report.changed_count, draws, 0.5)
 }
 
+// At each step of a long unnamed history, the policy tries a named roll and an unnamed one, and
+// takes both back. Then it goes back to the start. This would take hours if any of those calls went
+// through the history.
+fn many_taken_back() {
+  count = 1_000_000
+  odds = [1.0, 3.0]
+  record = Record(List.filled(count, Step { odds: [1.0, 1.0], outcome: 0 }))
+  start = Clock.monotonic()
+  var replay = record.replay(0), repeated = 0
+  for at in 0..count {
+    _ = replay.roll_named("try {at}", [("only", 1.0)])
+    tried = replay.roll(odds)
+    for _ in 0..2 { _ = replay.take_back() }
+    repeated += Int(replay.roll(odds) == tried)
+  }
+
+  switched = replay.outcomes.sum()
+  var taken = 0
+  while replay.take_back() { taken += 1 }
+
+  took = Clock.monotonic() - start
+  if took >= 10s { fail TooSlow { what: "taking back", took } }
+  check("rolls that were made again", repeated, count, 1.0)
+  check("rolls that were kept", switched, count, 0.5)
+  check("rolls that were taken back", taken, count, 1.0)
+}
+
 fn main() {
   long_record()
   wide_step()
@@ -93,4 +120,5 @@ fn main() {
   many_events()
   many_repeats()
   wide_named_step()
+  many_taken_back()
 }

@@ -171,3 +171,64 @@ test "unchanged odds reproduce a named record, with weights from all over a floa
 
   expect replay.departure() is none
 }
+
+type Move = roll(Plan) | back
+
+// Makes one move, and keeps the plans whose rolls should be left on the replay.
+fn Move.make(self, edit replay: Replay, edit kept: List<Plan>) {
+  match self {
+    :roll(plan) => if plan.roll(edit replay) is not none { kept.push(plan) }
+    :back => expect replay.take_back() == (kept.pop() is not none)
+  }
+}
+
+// Starts with some of the record's own steps, so that taking back often undoes a departure.
+fn moves_after(steps: [Plan], others: [Move]) -> List<Move> {
+  steps.first_items(each(0, 3, steps.size)).map(plan => Move.roll(plan)) + others
+}
+
+test "after any moves, a replay is like a new one with just the rolls that are left" (
+  steps: List<Plan>,
+  others: List<Move>,
+  draw: Int,
+  seed: Int,
+) {
+  record = record_of(steps)
+  var replay = record.replay(draw, seed), kept = List<Plan>()
+  for move in moves_after(steps, others) {
+    move.make(edit replay, edit kept)
+
+    var fresh = record.replay(draw, seed)
+    for plan in kept { _ = plan.roll(edit fresh) }
+    expect replay.outcomes == fresh.outcomes and replay.departure() == fresh.departure()
+    for at in 0..=kept.size {
+      expect replay.event(at) == fresh.event(at)
+      expect replay.outcome_name(at) == fresh.outcome_name(at)
+    }
+  }
+}
+
+test "a policy that takes rolls back gets the report of one that never made them" (
+  steps: List<Plan>,
+  others: List<Move>,
+  seed: Int,
+) {
+  record = record_of(steps)
+  moves = moves_after(steps, others)
+  var kept = List<Plan>()
+  wavering = record.what_if(0, (edit replay) => {
+    kept.clear()
+    for move in moves { move.make(edit replay, edit kept) }
+    replay.outcomes.sum()
+  }, 5, seed)
+
+  direct = record.what_if(0, (edit replay) => {
+    for plan in kept { _ = plan.roll(edit replay) }
+    replay.outcomes.sum()
+  }, 5, seed)
+
+  expect wavering.histories == direct.histories and wavering.changed_count == direct.changed_count
+  expect wavering.departure_counts == direct.departure_counts
+  expect wavering.step_counts == direct.step_counts
+  expect wavering.unknown_events == direct.unknown_events
+}
