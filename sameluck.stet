@@ -121,6 +121,7 @@ pub type Replay {
   pub readonly names: List<NamedOutcome?>,  // Their names, at least to the last named roll.
 
   matched: Size,  // How many rolls came before any departure.
+  has_taken_back: Bool,
   counts: events.Counts,
   step_seeds: random.Rng,  // For the unnamed rolls.
   rewinder: Rewinder,      // Winds `step_seeds` back.
@@ -172,6 +173,7 @@ pub fn Record.replay(self, draw: Int, seed: Int = 0) -> Replay {
     outcomes: [],
     names: [],
     matched: 0,
+    has_taken_back: false,
     counts: events.Counts(),
     step_seeds,
     rewinder: Rewinder(step_seeds),
@@ -318,6 +320,7 @@ pub fn Replay.take_back(edit self) -> Bool {
   nth = @counts.take_back(event)
   if event is none { @step_seeds = @rewinder.after(nth) }
   @matched = min(@matched, at)
+  @has_taken_back = true
 
   // Any nones before it stay. Otherwise each named roll that's tried after a long run of unnamed
   // ones would have to fill that run in again.
@@ -363,6 +366,17 @@ fn Record.has_at(self, at: Int, outcome: Int, name: read NamedOutcome?) -> Bool 
   step = @steps.get(at) else return false
   named = name else return step.names is none and step.outcome == outcome
   step.event() == named.event and step.outcome_name() == named.outcome
+}
+
+// Its outcomes and names, as a report keeps them: with no room for rolls that were taken back.
+fn Replay.into_history(take self) -> (List<Int>, List<NamedOutcome?>) {
+  var outcomes = @outcomes, named = names.trimmed(@names)
+  if @has_taken_back {
+    outcomes.shrink_to_fit()
+    named.shrink_to_fit()
+  }
+
+  (outcomes, named)
 }
 
 // How many alternative histories to draw.
@@ -436,11 +450,11 @@ pub fn Record.what_if<Ending: Owned + Equal, E>(
   for draw in 0..draws {
     var replay = @replay(draw, seed)
     ending = policy(edit replay)
-    named = names.trimmed(replay.names)
+    (outcomes, named) = replay.into_history()
 
     // The replay's own departure wouldn't do, since a policy can swap in another record's replay.
-    departure = @departure_of(replay.outcomes, named)
-    histories.push(History { outcomes: replay.outcomes, departure, ending, names: named })
+    departure = @departure_of(outcomes, named)
+    histories.push(History { outcomes, departure, ending, names: named })
   }
 
   changed_count = histories.count(history => history.ending != actual_ending)
