@@ -110,7 +110,20 @@ pub spec fn outcome_in(names: [NamedOutcome?], at: Int) -> Str? {
 
 // Drops the nones that follow the last named roll.
 pub fn trimmed(take names: List<NamedOutcome?>) -> List<NamedOutcome?> {
+  claim result == (old names)[..named_size(old names)]
+  claim every at: Int { name_in(result, at) == name_in(old names, at) }
+
   last_named = names.find_last_where(name => name is not none) else return []
   names.truncate(last_named + 1)
   names
+}
+
+// How many rolls there are as far as the last named one.
+pub spec fn named_size(names: [NamedOutcome?]) -> Int {
+  claim 0 <= result <= names.size
+  claim result == 0 or names[result - 1] is not none
+  claim every at in result..names.size { names[at] is none }
+
+  last = names.last() else return 0
+  if last is none { named_size(names[..names.size - 1]) } else { names.size }
 }

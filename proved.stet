@@ -1,6 +1,7 @@
 // Laws about several calls. This file is only here for its proofs, and users can't import it.
 import ./amount
 import ./named_luck { has_improved_by_name }
+import ./names { trimmed }
 import ./odds { can_roll, has_improved }
 import ./sameluck {
   Draws, NamedOutcome, Record, Refusal, Replay, Report, Step, can_roll_named, named_odds,
@@ -93,19 +94,24 @@ pub fn luck_ignores_the_policy(
 }
 
 // Anything that a policy can ask of a replay, with good odds and names or bad.
-pub type Roll = unnamed(List<F64>) | named(Text, List<(Text, F64)>)
+pub type Roll = unnamed(List<F64>) | named(Text, List<(Text, F64)>) | take_back
 
-// How many of these are rolls of this event that aren't refused.
-spec fn count_accepted(past: [Roll], event: Str?) -> Int {
-  past.count(roll => match roll {
-    :unnamed(odds) => event is none and can_roll(odds)
-    :named(name, options) => event == name and can_roll_named(name, options)
-  })
+// The event of each of these rolls that's neither refused nor taken back.
+spec fn kept_events(past: [Roll]) -> [Str?] {
+  last = past.last() else return []
+  kept = kept_events(past[..past.size - 1])
+  match last {
+    :unnamed(odds) => if can_roll(odds) { kept + [none] } else { kept }
+    :named(event, options) => if can_roll_named(event, options) { kept + [event] } else { kept }
+    :take_back => kept[..max(kept.size - 1, 0)]
+  }
 }
 
-// Two policies meet the same luck at their nth unnamed roll, whatever each rolled or had refused
-// before it. They only get different outcomes there if the second's odds improved relative to the
-// first's.
+spec fn count_kept(past: [Roll], event: Str?) -> Int { kept_events(past).count_of(event) }
+
+// Two policies meet the same luck at their nth unnamed roll, whatever each rolled, had refused or
+// took back before it. They only get different outcomes there if the second's odds improved
+// relative to the first's.
 pub fn policies_meet_the_same_luck(
   record: Record,
   one_past: [Roll],
@@ -115,8 +121,8 @@ pub fn policies_meet_the_same_luck(
   draw: Int,
   seed: Int,
 ) -> ProofOnly<Bool> {
-  spec at = count_accepted(one_past, none)
-  spec is_same_step = at == count_accepted(other_past, none)
+  spec at = count_kept(one_past, none)
+  spec is_same_step = at == count_kept(other_past, none)
 
   claim if is_same_step and can_roll(one_odds) and can_roll(other_odds) { succeeds and result }
 
@@ -143,8 +149,8 @@ pub fn events_meet_the_same_luck(
   draw: Int,
   seed: Int,
 ) -> ProofOnly<Bool> {
-  spec nth = count_accepted(one_past, event)
-  spec is_same_roll = nth == count_accepted(other_past, event)
+  spec nth = count_kept(one_past, event)
+  spec is_same_roll = nth == count_kept(other_past, event)
   spec one_odds = named_odds(one_options)
   spec other_odds = named_odds(other_options)
 
@@ -178,9 +184,9 @@ pub fn order_of_options_is_ignored(
   draw: Int,
   seed: Int,
 ) -> Bool {
-  spec nth = count_accepted(one_past, event)
+  spec nth = count_kept(one_past, event)
 
-  proved require nth == count_accepted(other_past, event)
+  proved require nth == count_kept(other_past, event)
   proved require every option in options {
     any other in shuffled { identical(option, other) }
   }
@@ -209,20 +215,35 @@ pub fn order_of_options_is_ignored(
   one == other
 }
 
+// Whatever came before it, a roll that's taken back leaves the history and its departure as they
+// were, and rolling it again gives the same outcome.
+pub fn no_second_chance(record: Record, past: [Roll], odds: [F64], draw: Int, seed: Int) -> Bool {
+  claim if can_roll(odds) { succeeds and result }
+
+  before = after_rolling(record, past, draw, seed)
+  var replay = copy before
+  first = replay.roll(odds)
+  if not replay.take_back() { return false }
+  is_undone = replay.outcomes == before.outcomes and replay.departure() == before.departure()
+  second = replay.roll(odds)
+  spec nth = count_kept(past, none)
+  proof sameluck.fated_outcomes_agree(first, odds, second, odds, record.steps, nth, draw, seed)
+  is_undone and second == first
+}
+
 // Any replay that a policy can reach.
 fn after_rolling(record: Record, past: [Roll], draw: Int, seed: Int) -> Replay {
   claim identical(result.record.steps, record.steps) and result.has_luck(draw, seed)
-  claim every event: Str? { result.roll_count(event) == count_accepted(past, event) }
+  claim every event: Str? { result.roll_count(event) == count_kept(past, event) }
 
   var replay = record.replay(draw, seed)
   for at, roll in past {
-    invariant every event: Str? {
-      replay.roll_count(event) == count_accepted(past[..at], event)
-    }
+    invariant sameluck.roll_events(replay.outcomes, replay.names) == kept_events(past[..at])
 
     match roll {
       :unnamed(odds) => _ = replay.roll(odds) catch _ { continue }
       :named(event, options) => _ = replay.roll_named(event, options) catch _ { continue }
+      :take_back => _ = replay.take_back()
     }
   }
 
@@ -251,8 +272,8 @@ pub fn under_any_table(
 }
 
 // `what_if` calls any policy once for each draw, in order, on that draw's own untouched replay. Its
-// histories are exactly what those calls rolled and returned. If a call fails, it stops and passes
-// that failure on, and it has no failures of its own.
+// histories are exactly what those calls left there and returned. If a call fails, it stops and
+// passes that failure on, and it has no failures of its own.
 pub fn what_if_reports_each_call(
   record: Record,
   actual_ending: Int,
@@ -275,7 +296,7 @@ pub fn what_if_reports_each_call(
       fail e
     }
 
-    calls.push((replay.outcomes, replay.names, ending))
+    calls.push((replay.outcomes, trimmed(replay.names), ending))
     ending
   }, draws, seed) catch e {
     return failure == e

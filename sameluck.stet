@@ -313,6 +313,15 @@ fn seed_for(event: Str, nth: Int, names_seed: u64) -> u64 {
 // Removes the last roll from the history, named or not, and returns whether there was one. Its luck
 // is put back, so the next roll of that event meets the same luck again.
 pub fn Replay.take_back(edit self) -> Bool {
+  claim result == not (old @outcomes).is_empty()
+  claim if result {
+    (old self).follows(self, event_in(old @names, @outcomes.size))
+  } else {
+    identical(self, old self)
+  }
+
+  claim identical(@record.steps, (old self).record.steps) and @has_luck(old @draw, old @seed)
+
   if @outcomes.pop() is none { return false }
 
   at = @outcomes.size
@@ -325,6 +334,7 @@ pub fn Replay.take_back(edit self) -> Bool {
   // Any nones before it stay. Otherwise each named roll that's tried after a long run of unnamed
   // ones would have to fill that run in again.
   @names.truncate(at)
+  proof one_more_roll(@outcomes, @names, old @outcomes, old @names)
   true
 }
 
