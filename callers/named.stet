@@ -1,10 +1,10 @@
-// A caller that uses names, rules out panics and endless loops, and rests its own claims on those
-// of each call. slow/callers.sh releases it from another project.
+// A caller that uses names, takes rolls back, rules out panics and endless loops, and rests its own
+// claims on those of each call. slow/callers.sh releases it from another project.
 
 must not panic
 must terminate
 
-import sameluck { Record, Step }
+import sameluck { Record, Replay, Step }
 
 const shot: List<(Text, F64)> = [("miss", 1.0), ("hit", 3.0)]
 
@@ -23,6 +23,17 @@ fn times_met(record: Record) -> Int {
   counts.same + counts.different
 }
 
+// Tries for a hit, and goes back to the start after a miss.
+fn hit_or_nothing(edit replay: Replay) -> Int {
+  claim if succeeds and result == 0 { replay.outcomes.is_empty() }
+
+  _ = replay.roll([1.0, 1.0])
+  if replay.roll_named("shot", shot) == "hit" { return 1 }
+  while replay.take_back() { decreases replay.outcomes.size }
+
+  0
+}
+
 fn main() {
   record = Record([Step.named("shot", shot, "miss"), Step { odds: [1.0], outcome: 0 }])
   Console.print("{second_chance(record, 0)} {times_met(record)}")
@@ -34,6 +45,9 @@ fn main() {
 
   misspelled = record.what_if(0.0, (edit replay) => F64(replay.roll_named("Shot", shot).size))
   Console.print("{misspelled.unknown_events.join(" ")}")
+
+  wary = record.what_if(0, (edit replay) => hit_or_nothing(edit replay), 100)
+  Console.print("{wary.changed_count} {wary.step_counts.map(counts => counts.never_met)}")
 
   _ = Record([Step.named("shot", shot, "Miss")]) catch e {
     Console.print("{e}")
