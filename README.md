@@ -80,6 +80,7 @@ With no names at all, each shot would get the next one's luck, and the toss woul
 | `record.what_if(actual_ending, policy)` | Calls your policy once for each draw. It calls `replay.roll(odds)` or `replay.roll_named(event, options)` for each random event, and returns an ending, which is any value that has `==`. |
 | `record.what_if_odds(new_odds, ending_of)` | The same, for a list of odds for each step. `ending_of` turns a list of outcomes into an ending. The nth row replays the nth step, named or not, with its options in their recorded order. Rows past the record's end are unnamed rolls. |
 | `record.replay(draw)` | Starts a single history, which has both kinds of roll, `outcomes`, `event(at)`, `outcome_name(at)` and `departure()`. |
+| `replay.take_back()` | Removes the last roll from the history, named or not, and returns whether there was one. You can do so as far as the start, and go on rolling. A policy may too, and a report only has the rolls that it left. |
 
 Both `what_if` calls take `draws` (10,000 by default), and all three take a `seed` (0). With one seed, history n of every policy meets the same luck, so you can compare policies draw by draw.
 
@@ -94,6 +95,7 @@ Both `what_if` calls take `draws` (10,000 by default), and all three take a `see
 - **Odds** are a weight for each option, and needn't add up to 1. Steps and options count from 0.
 - **A name** is any text that isn't empty, compared exactly. Records and policies may mix named and unnamed steps.
 - **Luck goes by event.** The nth roll of an event meets the luck of the record's nth step of that event. Unnamed rolls and steps count as one more event, so adding or skipping an unnamed roll shifts the luck of the unnamed ones that follow.
+- **Taking a roll back puts its luck back.** That event's next roll meets the same luck, so the same odds give the same outcome again, and only other odds can change it.
 - **Named options are matched by name,** in any order, and unnamed ones by position. An option that either side leaves off has a weight of zero there.
 - **A roll with no step left to meet gets fresh luck,** as does an option that its step didn't list. With one draw and seed, every policy meets the same.
 - **`outcomes` holds positions,** each among the options as its own roll listed them, so compare named rolls by `outcome_name(at)`. That and `event(at)` are none for an unnamed roll.
@@ -102,14 +104,16 @@ Both `what_if` calls take `draws` (10,000 by default), and all three take a `see
 - **A `Refusal`** has the `step` and a `reason`, and prints as "step 1: outcome 1 was observed, but had zero probability". An outcome that isn't an option is refused too, as are a weight that's negative or isn't finite, and new odds with no weight above zero. So are an empty name, an option that's listed twice, and a row with more weights than its named step has options. With names, the reason is like `:named("shot", :repeated_option("hit"))`, which prints as `in "shot", option "hit" is listed twice`.
 - **Gumbel scores are an assumption** about how luck works, which no record can confirm. Other models fit the same odds and give other answers, and with three or more options, so do some that keep the rule about switching.
 - **A report keeps every history,** at 8 bytes or more for a step. For more than memory holds, loop over `record.replay(draw)`. 10,000 draws of 1,000 steps with four options take about two seconds. With short names, that's about 100 bytes for a step, and four seconds.
+- **Taking back takes constant time on average.** The first time that a replay takes back an unnamed roll, it goes once through the earlier ones, and from then on it keeps up to 32 more bytes for each. A report keeps none of that.
 
 ## What's proved
 These hold for all weights, however large or small, since odds are compared with no rounding.
 - Unchanged odds reproduce the observed history exactly, however named options are listed.
 - An outcome switches to another only if that other's odds improved relative to its own.
 - No roll gives an outcome whose new weight is zero. A roll or a table is refused exactly when its odds or names aren't valid, and a refused roll changes nothing.
+- Taking back removes exactly the last roll, and leaves the earlier outcomes and names as they were. With no roll to take, it says so and changes nothing. A replay's departure is always that of its history as it stands.
 - A record is accepted exactly when each of its steps could have happened and has valid names, if any. Otherwise the refusal names the first that fails.
-- With one draw and seed, every policy meets the same luck at its nth roll of an event, named or not and with or without a step to meet, whatever it rolled or had refused earlier. The same odds give the same outcome there, with named options in any order, and other odds only switch it to one whose odds improved relative to it.
+- With one draw and seed, every policy meets the same luck at its nth roll of an event, named or not and with or without a step to meet, whatever it rolled, had refused or took back earlier. A roll that was taken back doesn't count toward n. The same odds give the same outcome there, with named options in any order, and other odds only switch it to one whose odds improved relative to it.
 - `what_if` calls your policy once for each draw, on that draw's own replay, and reports exactly the outcomes and names that it left on that replay and the ending that it returned, or passes on its first failure. `what_if_odds` rolls its table with the same luck.
 - Each history's departure is right, and a report's `changed_count`, `departure_counts`, `step_counts` and `unknown_events` are right for its histories. Each step's three counts add up to the draws.
 - No call panics or loops forever, unless your own policy or `ending_of` does, `draws` is out of range, or memory runs out.
@@ -126,7 +130,8 @@ Only that `draws` is from 1 to 2^56, where your program passes it.
 - That steps, events, repeats of an event, options, draws and seeds are independent, that luck doesn't repeat, that every bit of a seed counts, and that evenly spaced seeds share no draws.
 - The range and the precision of the exponential numbers that scores are made from. No proof relies on either.
 - That a roll doesn't get slower as the record or the history grows. The tests reach 100,000 different events, a million repeats of one, and 100,000 named options.
-- That programs with no names get the answers that they got before there were names.
+- That taking back doesn't either, on average, and doesn't slow later rolls. The tests reach a history of a million rolls.
+- That programs with no names get the answers that they got before there were names, and that programs with names get those that they got before a roll could be taken back.
 - The reason in a refusal, the names that it prints, and `change_rate()`.
 - That another project can release a program that uses the package. [test/importer.sh](test/importer.sh) releases the examples above and the demo, and [slow/callers.sh](slow/callers.sh) the programs in callers/.
 
