@@ -112,15 +112,19 @@ These hold for all weights, however large or small, since odds are compared with
 - An outcome switches to another only if that other's odds improved relative to its own.
 - No roll gives an outcome whose new weight is zero. A roll or a table is refused exactly when its odds or names aren't valid, and a refused roll changes nothing.
 - Taking back removes exactly the last roll, and leaves the earlier outcomes and names as they were. With no roll to take, it says so and changes nothing. A replay's departure is always that of its history as it stands.
-- A record is accepted exactly when each of its steps could have happened and has valid names, if any. Otherwise the refusal names the first that fails.
-- With one draw and seed, every policy meets the same luck at its nth roll of an event, named or not and with or without a step to meet, whatever it rolled, had refused or took back earlier. A roll that was taken back doesn't count toward n. The same odds give the same outcome there, with named options in any order, and other odds only switch it to one whose odds improved relative to it.
-- `what_if` calls your policy once for each draw, on that draw's own replay, and reports exactly the outcomes and names that it left on that replay and the ending that it returned, or passes on its first failure. `what_if_odds` rolls its table with the same luck.
+- A record is accepted exactly when each of its steps could have happened and has valid names, if any. Otherwise the refusal gives the position of the first step that fails.
+- The luck is fixed. With one record, draw and seed, every policy meets the same luck at its nth roll of an event, whatever it did earlier. Rolls that were refused or taken back don't count toward n. This holds for unnamed rolls too, and for rolls with no step to meet.
+- With that luck, the same odds give the same outcome, however named options are ordered. Other odds only switch it to an outcome whose odds improved relative to it.
+- `what_if` calls your policy once for each draw, on that draw's own replay. It reports exactly the rolls that the policy left there and the ending that it returned. If the policy fails, `what_if` stops with that failure. `what_if_odds` rolls its table with the same luck.
 - Each history's departure is right, and a report's `changed_count`, `departure_counts`, `step_counts` and `unknown_events` are right for its histories. Each step's three counts add up to the draws.
 - No call panics or loops forever, unless your own policy or `ending_of` does, `draws` is out of range, or memory runs out.
 
 The rules about reports are proved for any policy whose endings are Ints and whose failures are Refusals. The same code serves other types.
 
-**The proofs stop short of probability.** They show that each unnamed step and option uses its own number from the generator for that draw and seed, that a named option's number is a hash of its name, its event, the event's count of rolls, the draw and the seed, that the total weight counts every option, and that each sum and product of weights loses at most one part in 2^52. They don't show that the generator's numbers or the hashes are random, or that the formula turns them into fair Gumbel scores.
+**The proofs don't show that the luck is fair.** That the generator's numbers are random, and that the formula turns them into fair Gumbel scores, is only tested. These parts are proved:
+- Each unnamed roll, and each of its options, uses its own number from the generator for that draw and seed.
+- A named option's number depends on nothing but its name, its event, which roll of that event it is, the draw and the seed. That different names get different luck is only tested.
+- The total weight counts every option, and each sum and product of weights loses at most one part in 2^52.
 
 ## What's checked at run time
 Only that `draws` is from 1 to 2^56, where your program passes it.
