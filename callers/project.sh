@@ -9,8 +9,9 @@ stet new importer tool empty
 cd importer
 stet add "$package" local/sameluck
 
-# Releases a program from this project, which imports the package by its shorter name.
+# Releases a program from this project, which imports the package by its shorter name. A second
+# argument is a sed script that edits it first.
 release() {
-  sed 's|^import sameluck|import local/sameluck|' "$package/$1" > src/main.stet
+  sed -e 's|^import sameluck|import local/sameluck|' -e "${2:-}" "$package/$1" > src/main.stet
   stet release
 }
