@@ -27,3 +27,5 @@ expect_lines 0
 
 release callers/named_claim.stet
 expect_lines miss
+
+release callers/promises.stet

@@ -1,0 +1,14 @@
+#!/bin/sh
+# Checks that each claim in the package, however private, is proved for any importer and not just
+# for the calls that this project makes. It takes over a minute, so the gate doesn't run it. Run it
+# from the project's top after changing a claim or a spec function.
+set -eu
+
+scratch=$(mktemp -d)
+trap 'rm -rf "$scratch"' EXIT
+
+# A claim that isn't is only a warning. This writes a release to a folder, and uploads nothing.
+stet publish "$scratch/release" sameluck 1.0.0 2>&1 | tee "$scratch/printed.txt"
+grep -q '^publish: passed' "$scratch/printed.txt"
+grep -q 'will assume its claims' "$scratch/printed.txt"
+if grep -q not-assumed "$scratch/printed.txt"; then exit 1; fi
