@@ -20,7 +20,7 @@ None.
 8. Each history is what my policy rolled, didn't take back and returned with that draw's luck.
 9. No record, names or odds that I pass can make a call panic or hang.
 10. I can release a program that imports the package, whatever its endings are, even under
-    `must not panic`.
+    `must not panic`, and even if it relies on what the package says that it proves.
 11. A roll doesn't get slower as the record or the history grows, even if every step has a different
     name.
 12. If I use no names, a draw and a seed give the answers that they gave before there were names.

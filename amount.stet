@@ -107,6 +107,8 @@ pub fn Amount.plus(self, other: Amount) -> Amount {
 pub fn Amount.sum_of(floats: [F64]) -> Amount {
   claim is_rounded_down(result.units(), floats.sum(x => exact(x)), floats.size)
   claim result.is_near_floats(floats.size)
+  claim never panics
+  claim terminates
 
   var total = zero
   for at, x in floats {

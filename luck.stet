@@ -140,12 +140,16 @@ spec fn distance_of(option: Int, recorded: [F64], observed: Int?, seed: u64) -> 
   winner = observed else return exact(nth_exponential(seed, option))
   if option == winner { return exact_weight(recorded, option) }
 
-  // No real list is this long, but a user's release asks about any list that a proof can name.
-  if recorded.size > Size.max_items() { return 0 }
+  // No real list is this long, but a user's release asks about any list and any position that a
+  // proof can name.
+  if recorded.size > Size.max_items() or not fits_int(option) { return 0 }
   own = nth_exponential(seed, if option < winner { option + 1 } else { option })
   to_go = Amount.sum_of(recorded).times(own / nth_exponential(seed, 0))
   weight_of(recorded, option).plus(to_go).units()
 }
+
+// Whether a proof's number, which has no limit, can be passed to ordinary code.
+pub spec fn fits_int(n: Int) -> Bool { Int.min_value() <= n <= Int.max_value() }
 
 spec fn nth_exponential(seed: u64, n: Int) -> F64 { exponential(nth_number(random.new(seed), n)) }
 

@@ -151,6 +151,9 @@ spec fn distance_of(option: Str, recorded: NamedOdds, observed: Str?, seed: u64)
   claim result >= recorded.weight(option) or observed is none
   claim result >= 0
 
+  // No real name is this long, but a user's release asks about any text that a proof can name.
+  if max(option.size, (observed else "").size) > Size.max_items() { return recorded.weight(option) }
+
   own = exponential_for(option, seed)
   winner = observed else return exact(own)
   if option == winner { return recorded.weight(option) }
@@ -169,7 +172,7 @@ pub spec fn wins_race(
   rolled.weight(outcome) > 0 and every rival in rolled.options {
     own = distance_of(outcome, recorded, observed, seed) * rolled.weight(rival)
     rivals = distance_of(rival, recorded, observed, seed) * rolled.weight(outcome)
-    if rolled.weight(rival) > 0 and goes_first(rival, outcome, observed) {
+    if rolled.weight(rival) > 0 and wins_tie(rival, outcome, observed) {
       own < rivals
     } else {
       own <= rivals
@@ -204,12 +207,17 @@ pub proof fn winners_agree(
   }
 }
 
+// `goes_first` for claims, whose names have no limit to their size.
+spec fn wins_tie(a: Str, b: Str, favorite: Str?) -> Bool {
+  favorite != b and (favorite == a or a < b)
+}
+
 // Whether a and b are both possible, and a finishes sooner than b or wins a tie with it.
 spec fn beats(distances: [Amount], rolled: NamedOdds, favorite: Str?, a: Int, b: Int) -> Bool {
   is_possible(rolled.odds, a)
     and is_possible(rolled.odds, b)
     and max(a, b) < min(rolled.options.size, distances.size)
-    and if goes_first(rolled.options[a], rolled.options[b], favorite) {
+    and if wins_tie(rolled.options[a], rolled.options[b], favorite) {
       not is_sooner(distances, rolled.odds, b, a)
     } else {
       is_sooner(distances, rolled.odds, a, b)

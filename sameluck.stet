@@ -12,7 +12,7 @@ import random
 import splitmix
 
 import ./events { find_nth, rank }
-import ./luck
+import ./luck { fits_int }
 import ./named_luck { has_improved_by_name }
 import ./names {
   event_at, event_in, name_at, name_in, names_of, outcome_at, outcome_in, weights_of,
@@ -756,6 +756,7 @@ internal proof fn fated_outcomes_agree(
   draw: Int,
   seed: Int,
 ) {
+  require fits_int(draw), fits_int(seed)
   require has_only_weights(one_odds), has_only_weights(other_odds)
   require is_fated(one, one_odds, steps, at, draw, seed)
   require is_fated(other, other_odds, steps, at, draw, seed)
@@ -783,6 +784,7 @@ internal proof fn fated_names_agree(
   draw: Int,
   seed: Int,
 ) {
+  require event.size <= Size.max_items(), fits_int(nth), fits_int(draw), fits_int(seed)
   require is_fated_by_name(one, one_odds, steps, event, nth, draw, seed)
   require is_fated_by_name(other, other_odds, steps, event, nth, draw, seed)
 
@@ -888,7 +890,7 @@ pub spec fn Step.allows_by_name(self, outcome: Str, rolled: NamedOdds) -> Bool {
 
 // With a step's own list of options, going by name and going by position are the same.
 proof fn names_keep_positions(step: Step, outcome: Int, odds: [F64]) {
-  require step.could_happen()
+  require step.could_happen(), fits_int(outcome), odds.size <= Size.max_items()
 
   claim if step.option_name(outcome) is some(name)
       and step.allows_by_name(name, step.with_names(odds)) {
