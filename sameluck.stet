@@ -713,7 +713,7 @@ spec fn row_event(steps: [Step], at: Int) -> Str? {
 }
 
 // How many of a table's rows before this one are rolls of this event.
-internal spec fn rows_before(steps: [Step], at: Int, event: Str?) -> Int {
+pub spec fn rows_before(steps: [Step], at: Int, event: Str?) -> Int {
   if at <= 0 {
     0
   } else {
@@ -721,7 +721,8 @@ internal spec fn rows_before(steps: [Step], at: Int, event: Str?) -> Int {
   }
 }
 
-internal proof fn row_meets_its_step(steps: [Step], at: Int) {
+// Rolling a record's events in its own order meets each step in turn.
+pub proof fn row_meets_its_step(steps: [Step], at: Int) {
   require at >= 0
 
   spec event = row_event(steps, at)
@@ -746,7 +747,7 @@ proof fn rows_count_steps(steps: [Step], at: Int, event: Str?) {
 }
 
 // With the luck of one step, an outcome only gives way to one whose odds improved relative to it.
-internal proof fn fated_outcomes_agree(
+pub proof fn fated_outcomes_agree(
   one: Int,
   one_odds: [F64],
   other: Int,
@@ -773,7 +774,7 @@ internal proof fn fated_outcomes_agree(
 }
 
 // The same for a named event.
-internal proof fn fated_names_agree(
+pub proof fn fated_names_agree(
   one: Str,
   one_odds: NamedOdds,
   other: Str,

@@ -1,5 +1,5 @@
 #!/bin/sh
-# Like test/importer.sh, for the programs in callers/. Together they take over a minute, so the gate
+# Like test/importer.sh, for more programs in callers/. Together they take over a minute, so the gate
 # doesn't run this. Run it from the project's top after changing a claim or any generic code.
 set -eu
 
@@ -12,3 +12,5 @@ out/main | tail -n 1 | grep -x true
 release callers/strict.stet
 release callers/named.stet
 out/main | tail -n 1 | grep '"shot".*"Miss"'
+release callers/laws.stet
+out/main | paste -s -d ' ' - | grep -x 'true true true true true true'
