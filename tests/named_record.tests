@@ -55,7 +55,14 @@ test "an empty name is refused" {
   expect verdict(Step.named("", [("miss", 1.0), ("hit", 0.0)], "miss"))
     == `step 1: in "", the event's name is empty`
   expect shot([("miss", 1.0), ("", 0.0)], "miss") == `step 1: in "shot", an option's name is empty`
-  expect shot([("miss", 1.0)], "") == `step 1: in "shot", an option's name is empty`
+  expect shot([("", 0.7), ("hit", 0.3)], "") == `step 1: in "shot", an option's name is empty`
+}
+
+test "a blank outcome is refused like any other that isn't one of the options" {
+  expect shot([("miss", 0.7), ("hit", 0.3)], "")
+    == `step 1: in "shot", outcome "" was observed, but isn't one of the options`
+  expect shot([("miss", -1.0), ("hit", 0.3)], each("", "x"))
+    == `step 1: in "shot", the weight of option "miss" is negative or isn't finite`
 }
 
 test "a bad weight is refused with its option's name" {
