@@ -27,13 +27,15 @@ None.
 13. Taking back removes exactly the last roll, and leaves the earlier ones as they were.
 14. If I never take a roll back, a draw and a seed give the answers that they gave before I could,
     with names or without.
+15. A refusal names a fault that my input really has.
 
 ## Other rules
 - A roll that's refused changes nothing, uses up no luck and doesn't count as a roll of its event,
   so a policy may catch it and go on.
 - A roll that's taken back no longer counts as a roll of its event, so that event's next roll meets
   the same luck again (rule 6). Taking back never gives a second chance at the same odds.
-- A step or a roll with a fault in both its names and its weights is refused for its names.
+- A step or a roll with a fault in both its names and its weights is refused for its names. An
+  outcome that isn't an option, even a blank one, comes after both.
 - A table's row with more weights than its named step has options is refused, even if they're zero.
 - Weights are taken as exactly the floats that they are, and -0.0 is zero. In an exact tie, the
   observed outcome stays. Between other named options, the name that sorts first wins it.

@@ -52,22 +52,27 @@ pub spec fn are_distinct(options: [Text]) -> Bool {
 
 // Says why these names won't do for this many weights, if they won't. Otherwise it passes on any
 // fault that was found in the weights, with a name in place of its option's position.
-pub fn Names.fault(self, weight_count: Int, in_weights: Reason?) -> Reason? {
+//
+// `stray` is the position of a name that's only there for an outcome that isn't an option. If that
+// name is empty, the outcome is at fault and no option is.
+pub fn Names.fault(self, weight_count: Int, in_weights: Reason?, stray: Int? = none) -> Reason? {
+  proved require stray is none or in_weights is not none
+
   claim (result is none) == (@fit(weight_count) and in_weights is none)
 
-  if @own_fault(weight_count) is some(reason) { return :named(@event, reason) }
+  if @own_fault(weight_count, stray) is some(reason) { return :named(@event, reason) }
   reason = try in_weights
   :named(@event, @reword(reason) else return reason)
 }
 
-fn Names.own_fault(self, weight_count: Int) -> NamedReason? {
-  claim (result is none) == @fit(weight_count)
+fn Names.own_fault(self, weight_count: Int, stray: Int?) -> NamedReason? {
+  claim if stray is none { (result is none) == @fit(weight_count) }
 
   if @event.is_empty() { return :empty_event_name }
 
   var seen = Set<Str>()
-  for name in @options {
-    if name.is_empty() { return :empty_option_name }
+  for at, name in @options {
+    if name.is_empty() and at != stray { return :empty_option_name }
     if not seen.add(name) { return :repeated_option(name) }
   }
 

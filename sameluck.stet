@@ -66,7 +66,11 @@ internal fn Step.with_names(self, odds: [F64]) -> NamedOdds {
 
 fn Step.fault(self) -> Reason? {
   in_weights = fault_in_observation(@odds, @outcome)
-  if @names is some(listed) { listed.fault(@odds.size, in_weights) } else { in_weights }
+  listed = @names else return in_weights
+
+  // This is how `Step.named` lists an outcome that isn't an option.
+  is_stray = @outcome == @odds.size == listed.options.size - 1
+  listed.fault(@odds.size, in_weights, if is_stray { @outcome } else { none })
 }
 
 pub type Reason = odds.Reason

@@ -77,3 +77,9 @@ test "a named step is refused if it was edited to have an outcome or a weight wi
   step.odds.push(1.0)
   expect verdict(step) == `step 1: in "shot", there are more weights than options`
 }
+
+test "an empty name with no weight is still refused, unless it's just a blank outcome's" {
+  var step = Step.named("shot", [("miss", 1.0)], "")
+  step.outcome = 0
+  expect verdict(step) == `step 1: in "shot", an option's name is empty`
+}
