@@ -83,3 +83,16 @@ test "an empty name with no weight is still refused, unless it's just a blank ou
   step.outcome = 0
   expect verdict(step) == `step 1: in "shot", an option's name is empty`
 }
+
+test "a line ending in a name is printed as an escape, and the reason keeps the exact name" {
+  options: List<(Text, F64)> = [("miss", 0.7), ("hit", 0.3)]
+  expect shot(options, "hit\r")
+    == `step 1: in "shot", outcome "hit\r" was observed, but isn't one of the options`
+  expect Record([Step.named("shot", options, "hit\r")]) fails Refusal {
+    step: 0,
+    reason: :named("shot", :unknown_outcome("hit\r")),
+  }
+
+  expect verdict(Step.named("a\nb", [("hit", 0.7), ("hit", 0.3)], "hit"))
+    == `step 1: in "a\nb", option "hit" is listed twice`
+}
