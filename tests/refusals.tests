@@ -1,5 +1,5 @@
 // Whatever is refused, the refusal has to help its reader find a fault in their own data.
-import sameluck { NamedReason, Record, Refusal, Step }
+import sameluck { NamedReason, Reason, Record, Refusal, Step }
 
 // So few names and weights that blanks, repeats and bad weights are all common.
 const some_names: [Str; 4] = ["", "a", "b", "c"]
@@ -60,4 +60,52 @@ test "a named roll is refused just if it has a fault, and for one that it has" (
   }
 
   expect faults.is_empty()
+}
+
+// A message for each place where a refusal prints a name.
+fn messages_with(name: Str) -> List<Text> {
+  reasons: List<Reason> = [
+    :named(name, :nothing_possible),
+    :named("shot", :bad_weight(name)),
+    :named("shot", :unknown_outcome(name)),
+    :named("shot", :impossible_outcome(name)),
+    :named("shot", :repeated_option(name)),
+  ]
+
+  reasons.map(reason => "{Refusal { step: 0, reason }}")
+}
+
+fn prints_as(name: Str, printed: Str) -> Bool {
+  messages_with(name) == messages_with("NAME").map(message => message.replace("NAME", printed))
+}
+
+// Unicode's control characters, and the two others that end a line.
+fn is_control(code: Int) -> Bool { code is 0..=0x1f | 0x7f..=0x9f | 0x2028 | 0x2029 }
+
+test "a refusal prints on one line, with no control characters, whatever its names" (name: Text) {
+  for message in messages_with(name) { expect not message.chars.any(c => is_control(Int(c))) }
+}
+
+test "each control character is printed as an escape of its own" {
+  for code in 0..0x3000 {
+    if not is_control(code) { continue }
+    escape = match code {
+      9 => `\t`
+      10 => `\n`
+      13 => `\r`
+      else => "\\u\{{code.to_radix(16)}}"
+    }
+
+    c = Char.of(u32(code)) else panic("it isn't a surrogate")
+    expect prints_as("{c}é{c}{c}", "{escape}é{escape}{escape}")
+  }
+}
+
+test "every other character is printed as it is" {
+  var name = ""
+  for code in 0..=0x10_ffff {
+    if not is_control(code) and Char.of(u32(code)) is some(c) { name.push_char(c) }
+  }
+
+  expect prints_as(name, name)
 }
