@@ -36,6 +36,9 @@ None.
   the same luck again (rule 6). Taking back never gives a second chance at the same odds.
 - A step or a roll with a fault in both its names and its weights is refused for its names. An
   outcome that isn't an option, even a blank one, comes after both.
+- Unicode's line and paragraph separators count as control characters in a refusal. Backslashes,
+  quotes and marks of direction don't, so a name with a backslash and an r prints as one with a
+  carriage return does.
 - A table's row with more weights than its named step has options is refused, even if they're zero.
 - Weights are taken as exactly the floats that they are, and -0.0 is zero. In an exact tie, the
   observed outcome stays. Between other named options, the name that sorts first wins it.

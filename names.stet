@@ -18,16 +18,34 @@ pub type NamedReason =
 NamedReason is Shown {
   fn text(self) -> Text {
     match self {
-      :bad_weight(name) => "the weight of option \"{name}\" is negative or isn't finite"
+      :bad_weight(name) => "the weight of option {quoted(name)} is negative or isn't finite"
       :nothing_possible => "no option has a weight above zero"
-      :unknown_outcome(name) => "outcome \"{name}\" was observed, but isn't one of the options"
-      :impossible_outcome(name) => "outcome \"{name}\" was observed, but had zero probability"
+      :unknown_outcome(name) => "outcome {quoted(name)} was observed, but isn't one of the options"
+      :impossible_outcome(name) => "outcome {quoted(name)} was observed, but had zero probability"
       :empty_event_name => "the event's name is empty"
       :empty_option_name => "an option's name is empty"
-      :repeated_option(name) => "option \"{name}\" is listed twice"
+      :repeated_option(name) => "option {quoted(name)} is listed twice"
       :too_many_weights => "there are more weights than options"
     }
   }
+}
+
+// A name as a refusal prints it. A character that would break the line or drive a terminal is
+// written as an escape.
+pub fn quoted(name: Str) -> Text {
+  var printed = "\""
+  for c in name.chars {
+    match c {
+      '\r' => printed.add(`\r`)
+      '\n' => printed.add(`\n`)
+      '\t' => printed.add(`\t`)
+      '\u{0}'..='\u{1f}' | '\u{7f}'..='\u{9f}' | '\u{2028}' | '\u{2029}' =>
+        printed.add("\\u\{{Int(c).hex(1)}}")
+      else => printed.push_char(c)
+    }
+  }
+
+  printed + "\""
 }
 
 pub fn names_of(event: Str, options: [(Text, F64)]) -> Names {

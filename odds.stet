@@ -1,7 +1,7 @@
 // The odds of one step are a list of weights, one for each option. An option's probability is its
 // weight over their total. An option that's past the end of the list has a weight of zero.
 import ./amount { Amount, exact, largest_float }
-import ./names { NamedReason }
+import ./names { NamedReason, quoted }
 
 // Why a step was refused. A case's Int is the option at fault. A step or a roll that has names is
 // refused as `named`, with its event's name.
@@ -19,7 +19,7 @@ Reason is Shown {
       :nothing_possible => "no option has a weight above zero"
       :unknown_outcome(option) => "outcome {option} was observed, but isn't one of the options"
       :impossible_outcome(option) => "outcome {option} was observed, but had zero probability"
-      :named(event, reason) => "in \"{event}\", {reason}"
+      :named(event, reason) => "in {quoted(event)}, {reason}"
     }
   }
 }
