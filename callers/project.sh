@@ -9,9 +9,11 @@ stet new importer tool empty
 cd importer
 stet add "$package" local/sameluck
 
-# Releases a program from this project, which imports the package by its shorter name. A second
-# argument is a sed script that edits it first.
+# Prints a file from this project, which imports the package by its shorter name, as a user has it.
+as_user() { sed 's|^import sameluck|import local/sameluck|' "$package/$1"; }
+
+# Releases such a program. A second argument is a sed script that edits it first.
 release() {
-  sed -e 's|^import sameluck|import local/sameluck|' -e "${2:-}" "$package/$1" > src/main.stet
+  as_user "$1" | sed "${2:-}" > src/main.stet
   stet release
 }

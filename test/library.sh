@@ -1,0 +1,23 @@
+#!/bin/sh
+# Releases a user's library for Python, and calls it from there. Its exports have the package's
+# types, which Python only takes from a pub module.
+set -eu
+
+. callers/project.sh
+
+as_user callers/library.stet > src/lib.stet
+stet release --lib python src/lib.stet -o dist
+python3 -m zipfile -e dist/*.whl wheel
+
+PYTHONPATH=wheel python3 - <<'PYTHON'
+import stet_lib as lib
+
+assert 0 < lib.saved(0) < 100
+try:
+    lib.saved(2)
+except lib.Refusal as refusal:
+    assert refusal.step == 0
+    assert str(refusal) == "step 0: outcome 2 was observed, but isn't one of the options"
+else:
+    raise SystemExit("the outcome wasn't refused")
+PYTHON
