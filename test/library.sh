@@ -20,4 +20,14 @@ except lib.Refusal as refusal:
     assert str(refusal) == "step 0: outcome 2 was observed, but isn't one of the options"
 else:
     raise SystemExit("the outcome wasn't refused")
+
+histories, step_counts = lib.sure_hit(lib.shot("miss"))
+assert [history.names[0].outcome for history in histories] == ["hit"] * 3
+assert step_counts[0].different == 3
+try:
+    lib.sure_hit(lib.shot("hit\r"))
+except lib.Refusal as refusal:
+    assert refusal.reason == lib.Reason.named("shot", lib.NamedReason.unknown_outcome("hit\r"))
+else:
+    raise SystemExit("the named outcome wasn't refused")
 PYTHON
