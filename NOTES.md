@@ -28,6 +28,7 @@ None.
 14. If I never take a roll back, a draw and a seed give the answers that they gave before I could,
     with names or without.
 15. A refusal names a fault that my input really has.
+16. My library for another language can pass on a refusal, a step or a history.
 
 ## Other rules
 - A roll that's refused changes nothing, uses up no luck and doesn't count as a roll of its event,

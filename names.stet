@@ -1,4 +1,8 @@
 // The names that a step or a roll may have.
+
+// A user's library for Python or Rust can only pass on a type that's declared in a pub module.
+pub module
+
 import ./odds { Reason }
 
 // An event's name, and a name for each option in its odds.
@@ -32,7 +36,7 @@ NamedReason is Shown {
 
 // A name as a refusal prints it. A character that would break the line or drive a terminal is
 // written as an escape.
-pub fn quoted(name: Str) -> Text {
+internal fn quoted(name: Str) -> Text {
   var printed = "\""
   for c in name.chars {
     match c {
@@ -48,11 +52,11 @@ pub fn quoted(name: Str) -> Text {
   printed + "\""
 }
 
-pub fn names_of(event: Str, options: [(Text, F64)]) -> Names {
+internal fn names_of(event: Str, options: [(Text, F64)]) -> Names {
   Names { event, options: options.map(option => option.0) }
 }
 
-pub fn weights_of(options: [(Text, F64)]) -> List<F64> { options.map(option => option.1) }
+internal fn weights_of(options: [(Text, F64)]) -> List<F64> { options.map(option => option.1) }
 
 // Whether no name is empty, no option is listed twice, and each of this many weights has an option.
 pub spec fn Names.fit(self, weight_count: Int) -> Bool {
@@ -112,11 +116,11 @@ fn Names.reword(self, reason: Reason) -> NamedReason? {
 pub data NamedOutcome { event: Text, outcome: Text }
 
 // A list of names may end at its last named roll, so that a history with no names takes no room.
-pub fn name_at(names: [NamedOutcome?], at: Int) -> read NamedOutcome? { try names.get(at) }
+internal fn name_at(names: [NamedOutcome?], at: Int) -> read NamedOutcome? { try names.get(at) }
 
-pub fn event_at(names: [NamedOutcome?], at: Int) -> Str? { (try name_at(names, at)).event }
+internal fn event_at(names: [NamedOutcome?], at: Int) -> Str? { (try name_at(names, at)).event }
 
-pub fn outcome_at(names: [NamedOutcome?], at: Int) -> Str? { (try name_at(names, at)).outcome }
+internal fn outcome_at(names: [NamedOutcome?], at: Int) -> Str? { (try name_at(names, at)).outcome }
 
 // The same three for claims, whose lists have no limit to their size.
 pub spec fn name_in(names: [NamedOutcome?], at: Int) -> NamedOutcome? {
@@ -132,7 +136,7 @@ pub spec fn outcome_in(names: [NamedOutcome?], at: Int) -> Str? {
 }
 
 // Drops the nones that follow the last named roll.
-pub fn trimmed(take names: List<NamedOutcome?>) -> List<NamedOutcome?> {
+internal fn trimmed(take names: List<NamedOutcome?>) -> List<NamedOutcome?> {
   claim result == (old names)[..named_size(old names)]
   claim every at: Int { name_in(result, at) == name_in(old names, at) }
 

@@ -1,5 +1,9 @@
 // The odds of one step are a list of weights, one for each option. An option's probability is its
 // weight over their total. An option that's past the end of the list has a weight of zero.
+
+// A user's library for Python or Rust can only pass on a type that's declared in a pub module.
+pub module
+
 import ./amount { Amount, exact, largest_float }
 import ./names { NamedReason, quoted }
 
@@ -50,14 +54,14 @@ pub spec fn has_improved(option: Int, rival: Int, before: [F64], after: [F64]) -
     > exact_weight(before, option) * exact_weight(after, rival)
 }
 
-pub fn weight_of(odds: [F64], option: Int) -> Amount {
+internal fn weight_of(odds: [F64], option: Int) -> Amount {
   claim result.units() == exact_weight(odds, option)
 
   if odds.get(option) is some(x) { Amount.of_float(x) } else { amount.zero }
 }
 
 // Says why these odds can't give any outcome, if they can't.
-pub fn fault_in_odds(odds: [F64]) -> Reason? {
+internal fn fault_in_odds(odds: [F64]) -> Reason? {
   claim (result is none) == can_roll(odds)
 
   if find_bad_weight(odds) is some(option) { return :bad_weight(option) }
@@ -65,7 +69,7 @@ pub fn fault_in_odds(odds: [F64]) -> Reason? {
 }
 
 // Says why these odds can't have given this outcome, if they can't.
-pub fn fault_in_observation(odds: [F64], outcome: Int) -> Reason? {
+internal fn fault_in_observation(odds: [F64], outcome: Int) -> Reason? {
   claim (result is none) == (has_only_weights(odds) and is_possible(odds, outcome))
   claim if has_only_weights(odds) and 0 <= outcome < odds.size and odds[outcome] == 0.0 {
     result == Reason.impossible_outcome(outcome)

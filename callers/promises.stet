@@ -6,6 +6,7 @@ must not panic
 must terminate
 
 import sameluck { Draws, Record, Refusal, Replay, Report, Step }
+import sameluck/odds { can_roll, is_possible }
 
 fn named_step(event: Str, options: [(Text, F64)], outcome: Str) -> Step {
   claim result.event() == event and result.outcome_name() == outcome
@@ -53,12 +54,12 @@ fn roll(edit replay: Replay, odds: [F64], draw: Int, seed: Int) -> Int {
   spec steps = before.record.steps
   spec nth = before.roll_count(none)
 
-  claim succeeds == sameluck.can_replay_row(odds, [], 0)
+  claim succeeds == can_roll(odds)
   claim if fails Refusal { step, .. } { step == before.outcomes.size and identical(replay, before) }
   claim identical(replay.record.steps, steps) and replay.has_luck(draw, seed)
   claim if succeeds {
     replay.outcomes == before.outcomes + [result]
-      and odds[result] > 0.0
+      and is_possible(odds, result)
       and replay.follows(before, none)
       and sameluck.is_fated(result, odds, steps, nth, draw, seed)
   }
