@@ -84,6 +84,8 @@ With no names at all, each shot would get the next one's luck, and the toss woul
 
 Both `what_if` calls take `draws` (10,000 by default), and all three take a `seed` (0). With one seed, history n of every policy meets the same luck, so you can compare policies draw by draw.
 
+**Different records with one seed share their luck too, so give each record its own seed before you combine their reports draw by draw.** Two lost games that are each saved in half of the draws can be saved in the very same half. With their own seeds, both are saved in about a quarter.
+
 | A `Report` has | Which is |
 |-|-|
 | `histories` | Each draw's `outcomes`, `event(at)`, `outcome_name(at)`, `ending` and `departure`. That's the first position whose event or outcome differs from the record's, or where one of the two stops before the other. It's none if they're the same. |

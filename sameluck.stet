@@ -164,7 +164,8 @@ pub spec fn Replay.follows(self, before: Replay, event: Str?) -> Bool {
 }
 
 // Starts an alternative history. Each of a seed's 2^62 draws is an independent guess at the hidden
-// luck, and the same two numbers always give the same luck, whatever odds are rolled with it.
+// luck, and the same two numbers always give the same luck, whatever odds are rolled with it. Other
+// records share that luck, so give each its own seed if you combine their histories.
 pub fn Record.replay(self, draw: Int, seed: Int = 0) -> Replay {
   claim identical(result.record.steps, @steps) and result.outcomes.is_empty()
   claim result.has_luck(draw, seed)

@@ -99,3 +99,18 @@ test "a table is refused at its first bad step" {
     reason: :nothing_possible,
   }
 }
+
+// In how many draws two lost games are both saved. Each is saved in half of its own.
+fn both_saved(second_seed: Int) -> Int {
+  one = Record([Step { odds: [0.7, 0.3], outcome: miss }])
+  other = Record([Step { odds: [0.8, 0.2], outcome: miss }])
+  first = one.what_if_odds([[0.35, 0.65]], outcomes => outcomes.has(hit))
+  second = other.what_if_odds([[0.4, 0.6]], outcomes => outcomes.has(hit), seed: second_seed)
+  draws = List.filled_by(10_000, draw => draw)
+  draws.count(draw => first.histories[draw].ending and second.histories[draw].ending)
+}
+
+test "records with one seed share their luck, and records with their own seeds don't" {
+  expect both_saved(0) == 5_000
+  expect both_saved(1) == 2_527
+}
