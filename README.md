@@ -92,13 +92,14 @@ Both `what_if` calls take `draws` (10,000 by default), and all three take a `see
 | `changed_count`, `change_rate()` | How often the ending differs from the actual one. The rate's standard error is at most 0.5 / √draws. |
 | `departure_counts` | How many histories first departed at each step. One more item counts those that matched the whole record and went on. |
 | `step_counts` | For each recorded step, how many histories met it and got the `same` outcome, met it and got a `different` one, or `never_met` it. |
-| `unknown_events` | Each event name that was rolled but is nowhere in the record, once, in order of first appearance. Look here for a misspelling. |
+| `unknown_events` | Each event name that was rolled but is nowhere in the record, once, in order of first appearance. Look here for a misspelled event. Only events are listed, and never options. |
 
 - **Odds** are a weight for each option, and needn't add up to 1. Steps and options count from 0.
 - **A name** is any text that isn't empty, compared exactly. Records and policies may mix named and unnamed steps.
 - **Luck goes by event.** The nth roll of an event meets the luck of the record's nth step of that event. Unnamed rolls and steps count as one more event, so adding or skipping an unnamed roll shifts the luck of the unnamed ones that follow.
 - **Taking a roll back puts its luck back.** That event's next roll meets the same luck, so the same odds give the same outcome again, and only other odds can change it.
 - **Named options are matched by name,** in any order, and unnamed ones by position. An option that either side leaves off has a weight of zero there.
+- **A misspelled option counts as a new one,** and changes your answer with no warning. To check your spelling, have your policy replay the recorded odds, making the recorded decisions, and see that no history departs. That can miss an option that seldom or never comes up at those odds.
 - **A roll with no step left to meet gets fresh luck,** as does an option that its step didn't list. With one draw and seed, every policy meets the same.
 - **`outcomes` holds positions,** each among the options as its own roll listed them, so compare named rolls by `outcome_name(at)`. That and `event(at)` are none for an unnamed roll.
 - **Endings are compared by `==`,** so one that is or holds a NaN always counts as changed.

@@ -428,7 +428,7 @@ pub type Report<Ending: Owned> {
   pub readonly departure_counts: List<Int>,
   pub readonly step_counts: List<StepCounts>,  // One for each recorded step.
 
-  // Each name that was rolled but is nowhere in the record, once, in order of first appearance.
+  // Each event that was rolled but is nowhere in the record, once, in order of first appearance.
   pub readonly unknown_events: List<Text>,
 }
 
