@@ -137,7 +137,9 @@ fn reports_each_call(record: Record, odds: [F64], draws: Draws, seed: Int) -> Bo
     ending
   }, draws, seed)
 
-  calls.size == draws and report.histories.map(it => (it.outcomes, it.ending)) == calls
+  calls.size == draws and every draw, history in report.histories {
+    history.outcomes == calls[draw].0 and history.ending == calls[draw].1
+  }
 }
 
 fn main() {
