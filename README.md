@@ -105,6 +105,8 @@ Both `what_if` calls take `draws` (10,000 by default), and all three take a `see
 - **Endings are compared by `==`,** so one that is or holds a NaN always counts as changed.
 - **If you roll a record with this package, replay it with another seed.** The numbers that made it would bias its replay.
 - **A `Refusal`** has the `step` and a `reason`, and prints as "step 1: outcome 1 was observed, but had zero probability". An outcome that isn't an option is refused too, as are a weight that's negative or isn't finite, and new odds with no weight above zero. So are an empty name, an option that's listed twice, and a row with more weights than its named step has options. With names, the reason is like `:named("shot", :repeated_option("hit"))`, which prints as `in "shot", option "hit" is listed twice`.
+- **A refusal prints on one line.** In a name, a carriage return, a line feed and a tab are shown as `\r`, `\n` and `\t`, and any other control character as in `\u{1b}`. The reason holds the exact name.
+- **Your library for another language** can fail with a `Refusal`, and take or return a `Step`, a `History` or `StepCounts`. Keep a `Record` or a `Report` in a private field of your own type.
 - **Gumbel scores are an assumption** about how luck works, which no record can confirm. Other models fit the same odds and give other answers, and with three or more options, so do some that keep the rule about switching.
 - **A report keeps every history,** at 8 bytes or more for a step. For more than memory holds, loop over `record.replay(draw)`. 10,000 draws of 1,000 steps with four options take about two seconds. With short names, that's about 100 bytes for a step, and four seconds.
 - **Taking back takes constant time on average.** The first time that a replay takes back an unnamed roll, it goes once through the earlier ones, and from then on it keeps up to 32 more bytes for each. A report keeps none of that.
@@ -124,6 +126,10 @@ These hold for all weights, however large or small, since odds are compared with
 
 The rules about reports are proved for any policy whose endings are Ints and whose failures are Refusals. The same code serves other types.
 
+**Your own program can rely on these,** in its claims or under `must not panic`. Its release proves them again for your types, which can take a minute the first time. [callers/promises.stet](callers/promises.stet) repeats each call's promises as a user would, with words such as `can_roll` from `local/sameluck/odds`. [callers/laws.stet](callers/laws.stet) does so for those about several calls, some of which need a lemma that it cites. Two things can't be relied on from another project, because their proofs are private:
+- The three parts about fairness, below.
+- That a larger float is a larger weight, for floats that your program doesn't know in advance. So state the rule about switching with `step.allows` or `step.allows_by_name`, and not by comparing weights yourself.
+
 **The proofs don't show that the luck is fair.** That the generator's numbers are random, and that the formula turns them into fair Gumbel scores, is only tested. These parts are proved:
 - Each unnamed roll, and each of its options, uses its own number from the generator for that draw and seed.
 - A named option's number depends on nothing but its name, its event, which roll of that event it is, the draw and the seed. That different names get different luck is only tested.
@@ -139,7 +145,7 @@ Only that `draws` is from 1 to 2^56, where your program passes it.
 - That a roll doesn't get slower as the record or the history grows. The tests reach 100,000 different events, a million repeats of one, and 100,000 named options.
 - That taking back doesn't either, on average, and doesn't slow later rolls. The tests reach a history of a million rolls.
 - That programs with no names get the answers that they got before there were names, and that programs with names get those that they got before a roll could be taken back.
-- The reason in a refusal, the names that it prints, and `change_rate()`.
-- That another project can release a program that uses the package. [test/importer.sh](test/importer.sh) releases the examples above and the demo, and [slow/callers.sh](slow/callers.sh) the programs in callers/.
+- That a refusal's reason is a fault that your input has, how its names print, and `change_rate()`.
+- That another project can release a program that uses the package. [test/importer.sh](test/importer.sh) releases the examples above and the demo, [test/relying.sh](test/relying.sh) programs that rely on the promises, [test/library.sh](test/library.sh) a library for Python, and [slow/callers.sh](slow/callers.sh) the rest of callers/. [slow/publish.sh](slow/publish.sh) checks that every claim is proved for any importer.
 
-`stet prove --thorough` checks the proofs, and `stet test --thorough --scripts` runs the tests, with the largest cases in [test/large.stet](test/large.stet). Neither runs `sh slow/callers.sh`, so run that too after changing a claim or any generic code.
+`stet prove --thorough` checks the proofs, and `stet test --thorough --scripts` runs the tests, with the largest cases in [test/large.stet](test/large.stet). Neither runs the two scripts in slow/, so run those too after changing a claim, a spec function or any generic code.
