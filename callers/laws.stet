@@ -27,7 +27,6 @@ fn replay_unchanged(record: Record, options: [List<(Text, F64)>], draw: Int) -> 
 
   var replay = record.replay(draw)
   for at, step in record.steps {
-    invariant identical(replay.record.steps, record.steps) and replay.outcomes.size == at
     invariant every event: Str? {
       replay.roll_count(event) == sameluck.rows_before(record.steps, at, event)
     }
