@@ -1,7 +1,6 @@
-const smallest = F64.from_bits(1)
+import ./tests/helpers { float_from }
 
-// Any finite float that isn't negative, spread evenly over the exponents.
-fn float_from(bits: u64) -> F64 { F64.from_bits(bits % F64.infinity().bits()) }
+const smallest = F64.from_bits(1)
 
 fn Amount.to_float(self) -> F64 { F64(@mantissa).ldexp(@exponent - bits_below_one) }
 

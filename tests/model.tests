@@ -2,6 +2,8 @@
 // rules that search everything from the start.
 import sameluck { Record, Replay, Step, StepCounts }
 
+import ./helpers { float_from }
+
 const events: [Str?; 4] = [none, "a", "b", "c"]
 const option_names: [Str; 4] = ["w", "x", "y", "z"]
 
@@ -157,7 +159,7 @@ test "unchanged odds reproduce a named record, with weights from all over a floa
   seed: Int,
 ) {
   rolls = steps.map(((event, bits)) => {
-    weights = bits.map(it => F64.from_bits(it % F64.infinity().bits())) + [F64.from_bits(1)]
+    weights = bits.map(float_from) + [F64.from_bits(1)]
     ("e{event % 3}", List.filled_by(weights.size, at => ("o{at}", weights[at])))
   })
 

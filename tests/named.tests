@@ -2,7 +2,7 @@
 // printed by the package as it was before a roll could be taken back.
 import sameluck { Record, Step }
 
-import ./cases { coin, traffic, weather }
+import ./helpers { coin, traffic, weather }
 
 fn drawn_outcomes(seed: Int) -> List<Text> {
   record = Record([

@@ -1,6 +1,6 @@
 import sameluck { Record, Refusal, Replay, Step, StepCounts }
 
-import ./cases { bad_morning, coin, is_near, shot, ten_shots, traffic, weather }
+import ./helpers { bad_morning, coin, is_near, shot, ten_shots, traffic, weather }
 
 const always_same = StepCounts { same: 10_000, different: 0, never_met: 0 }
 
@@ -116,7 +116,7 @@ test "a refused roll doesn't count as a roll of its event" {
 }
 
 // Says how a roll fares after two others.
-fn verdict(event: Str, options: [(Text, F64)]) -> Text {
+fn roll_message(event: Str, options: [(Text, F64)]) -> Text {
   record = ten_shots()
   var replay = record.replay(0)
   _ = replay.roll([1.0]) catch _ { return "unnamed" }
@@ -125,14 +125,15 @@ fn verdict(event: Str, options: [(Text, F64)]) -> Text {
 }
 
 test "a refusal has the roll's position in the history, and its names" {
-  expect verdict("", shot) == `step 2: in "", the event's name is empty`
-  expect verdict("shot", [("hit", 1.0), ("", 0.0)])
+  expect roll_message("", shot) == `step 2: in "", the event's name is empty`
+  expect roll_message("shot", [("hit", 1.0), ("", 0.0)])
     == `step 2: in "shot", an option's name is empty`
-  expect verdict("toss", coin + coin) == `step 2: in "toss", option "heads" is listed twice`
-  expect verdict("shot", [("hit", 1.0), ("miss", each(-1.0, F64.nan(), F64.infinity()))])
+  expect roll_message("toss", coin + coin) == `step 2: in "toss", option "heads" is listed twice`
+  expect roll_message("shot", [("hit", 1.0), ("miss", each(-1.0, F64.nan(), F64.infinity()))])
     == `step 2: in "shot", the weight of option "miss" is negative or isn't finite`
-  expect verdict("shot", []) == `step 2: in "shot", no option has a weight above zero`
-  expect verdict("shot", [("hit", -0.0)]) == `step 2: in "shot", no option has a weight above zero`
+  expect roll_message("shot", []) == `step 2: in "shot", no option has a weight above zero`
+  expect roll_message("shot", [("hit", -0.0)])
+    == `step 2: in "shot", no option has a weight above zero`
 }
 
 test "each roll's event and outcome can be read by name, in a replay and in a report" {

@@ -1,6 +1,6 @@
 import sameluck { Record, Refusal, Step }
 
-import ./cases { bad_morning, shot }
+import ./helpers { bad_morning, shot }
 
 test "a table of the recorded odds gives no departure from a named record" {
   report = bad_morning().what_if_odds([[0.6, 0.4], [0.5, 0.3, 0.2]], outcomes => copy outcomes)

@@ -1,6 +1,9 @@
 import sameluck { Record, Refusal, Step }
 
-fn tosses(outcomes: [Int]) -> Record {
+import ./helpers { float_from }
+
+// Each step had two options at even odds.
+fn even_record(outcomes: [Int]) -> Record {
   Record(outcomes.map(outcome => Step { odds: [1.0, 1.0], outcome }))
 }
 
@@ -12,11 +15,9 @@ fn rolled(record: Record, new_odds: [List<F64>], draw: Int, seed: Int = 0) -> Li
 // A step whose outcome is possible, with weights from all over a float's range.
 data WildStep { before: List<u64>, observed: u64, after: List<u64> }
 
-fn weight_from(bits: u64) -> F64 { F64.from_bits(bits % F64.infinity().bits()) }
-
 fn WildStep.step(self) -> Step {
-  observed = max(weight_from(@observed), F64.from_bits(1))
-  odds = @before.map(weight_from) + [observed] + @after.map(weight_from)
+  observed = max(float_from(@observed), F64.from_bits(1))
+  odds = @before.map(float_from) + [observed] + @after.map(float_from)
   Step { odds, outcome: @before.size }
 }
 
@@ -57,7 +58,7 @@ test "the departure is the first step that differs, or where one history stops" 
     ([], 0),
   )
 
-  record = tosses([0, 1, 0])
+  record = even_record([0, 1, 0])
   var replay = record.replay(0)
   for outcome in forced {
     _ = replay.roll(if outcome == 0 { [1.0, 0.0] } else { [0.0, 1.0] })
@@ -67,7 +68,7 @@ test "the departure is the first step that differs, or where one history stops" 
 }
 
 test "bad odds are refused with their step, and use up no luck" {
-  record = tosses([0, 0])
+  record = even_record([0, 0])
   var replay = record.replay(each(0..20)), undisturbed = copy replay
   expect replay.roll([1.0, 2.0]) == undisturbed.roll([1.0, 2.0])
   expect replay.roll([]) fails Refusal { step: 1, reason: :nothing_possible }
@@ -77,7 +78,7 @@ test "bad odds are refused with their step, and use up no luck" {
 }
 
 test "a step's luck doesn't depend on what was rolled before it, in the record or past its end" {
-  record = tosses([0, 0, 0])
+  record = even_record([0, 0, 0])
   later: List<List<F64>> = List.filled(5, [1.0, 3.0])
   for draw in 0..100 {
     expect rolled(record, [[1.0]] + later, draw)[1..]
@@ -86,7 +87,7 @@ test "a step's luck doesn't depend on what was rolled before it, in the record o
 }
 
 test "two policies meet the same luck, so a hit at worse odds is a hit at better ones" {
-  record = tosses([0, 0, 0])
+  record = even_record([0, 0, 0])
   for draw in 0..100 {
     worse = rolled(record, List.filled(6, [1.0, 2.0]), draw)
     better = rolled(record, List.filled(6, [1.0, 3.0]), draw)
@@ -95,7 +96,7 @@ test "two policies meet the same luck, so a hit at worse odds is a hit at better
 }
 
 test "listing one more option leaves the others' luck alone" {
-  record = tosses([0])
+  record = even_record([0])
   for draw in 0..100 {
     two = rolled(record, List.filled(2, [1.0, 3.0]), draw)
     three = rolled(record, List.filled(2, [1.0, 3.0, 1.0]), draw)
@@ -104,7 +105,7 @@ test "listing one more option leaves the others' luck alone" {
 }
 
 test "steps, draws and seeds each have their own luck" {
-  record = tosses([0, 0])
+  record = even_record([0, 0])
 
   // These odds turn half of the 0s, so all 16 patterns of four independent rolls are equally
   // likely.
@@ -122,7 +123,7 @@ test "steps, draws and seeds each have their own luck" {
 // This runs out of time if each `departure` reads the history from its start.
 test "a policy can ask at every step of a long history whether it has departed yet" {
   count = 500_000
-  record = tosses(List.filled(count, 0))
+  record = even_record(List.filled(count, 0))
   var replay = record.replay(0)
   for at in 1..=count {
     _ = replay.roll([1.0, 1.0])

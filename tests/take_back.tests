@@ -1,6 +1,6 @@
 import sameluck { Record, Refusal, Step, StepCounts }
 
-import ./cases { bad_morning, coin, shot, ten_shots, traffic, weather }
+import ./helpers { bad_morning, coin, shot, ten_shots, traffic, weather }
 
 test "a new replay has nothing to take back" (draw: Int, seed: Int) {
   record = bad_morning()
@@ -106,11 +106,11 @@ test "taking a roll back never gives a second chance at the same odds" {
 test "a report has no trace of a named roll that was taken back after unnamed ones" {
   record = bad_morning()
   starts_named = each(false, true)
-  reports = [false, true].map(tosses => {
+  reports = [false, true].map(tries_a_toss => {
     record.what_if(0, (edit replay) => {
       if starts_named { _ = replay.roll_named("weather", weather) }
       for _ in 0..3 { _ = replay.roll([1.0, 1.0]) }
-      if tosses {
+      if tries_a_toss {
         _ = replay.roll_named("toss", coin)
         _ = replay.take_back()
       }

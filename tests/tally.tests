@@ -1,6 +1,6 @@
 import sameluck { Record, Step, StepCounts }
 
-import ./cases { bad_morning, coin, is_near, shot, traffic, weather }
+import ./helpers { bad_morning, coin, is_near, shot, traffic, weather }
 
 test "a report says how each recorded step fared" {
   record = Record(List.filled(3, Step.named("shot", shot, "miss")))

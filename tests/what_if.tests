@@ -1,5 +1,7 @@
 import sameluck { Record, Refusal, Replay, Step }
 
+import ./helpers { is_near }
+
 const miss = 0
 const hit = 1
 
@@ -15,9 +17,6 @@ fn shoot_until_hit(edit replay: Replay, tries: Int) -> Bool {
 
   false
 }
-
-// Four standard errors of a share of 10,000 draws are at most 0.02.
-fn is_near(count: Int, chance: F64) -> Bool { (F64(count) / 10_000.0 - chance).abs() <= 0.02 }
 
 test "a report says how often the ending changes, and where histories first depart" {
   report = three_misses().what_if(false, (edit replay) => shoot_until_hit(edit replay, 3))

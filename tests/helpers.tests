@@ -1,4 +1,4 @@
-// Records and helpers that the tests of names share.
+// Odds, records and helpers that several files of tests share.
 import sameluck { Record, Step }
 
 pub const shot: List<(Text, F64)> = [("miss", 0.7), ("hit", 0.3)]
@@ -19,3 +19,6 @@ pub fn bad_morning() -> Record {
 
 // Four standard errors of a share of 10,000 draws are at most 0.02.
 pub fn is_near(count: Int, chance: F64) -> Bool { (F64(count) / 10_000.0 - chance).abs() <= 0.02 }
+
+// Any finite float that isn't negative, spread evenly over the exponents.
+pub fn float_from(bits: u64) -> F64 { F64.from_bits(bits % F64.infinity().bits()) }
