@@ -1,12 +1,8 @@
 import sameluck { Record, Refusal, Replay, Step, StepCounts }
 
-import ./helpers { bad_morning, coin, is_near, shot, ten_shots, traffic, weather }
+import ./helpers { bad_morning, coin, hits_in_ten, is_near, shot, ten_shots, traffic, weather }
 
 const always_same = StepCounts { same: 10_000, different: 0, never_met: 0 }
-
-fn hits_in_ten(edit replay: Replay) -> Int {
-  List.filled_by(10, _ => replay.roll_named("shot", shot)).count(outcome => outcome == "hit")
-}
 
 test "a toss at the start of a lost game wins none of its replays" {
   report = ten_shots().what_if(false, (edit replay) => {
@@ -100,40 +96,6 @@ test "with no step to meet, each roll of each event has its own luck, and every 
   }
 
   expect one.unknown_events == ["x", "y"] and other.unknown_events == ["y", "z", "x"]
-}
-
-test "a refused roll doesn't count as a roll of its event" {
-  report = ten_shots().what_if(2, (edit replay) => {
-    expect replay.roll_named("shot", [("hit", 1.0), ("hit", 1.0)]) fails Refusal {
-      step: 0,
-      reason: :named("shot", :repeated_option("hit")),
-    }
-
-    hits_in_ten(edit replay)
-  })
-
-  expect report.changed_count == 0 and report.histories.all(history => history.departure is none)
-}
-
-// Says how a roll fares after two others.
-fn roll_message(event: Str, options: [(Text, F64)]) -> Text {
-  record = ten_shots()
-  var replay = record.replay(0)
-  _ = replay.roll([1.0]) catch _ { return "unnamed" }
-  _ = replay.roll_named("shot", shot) catch _ { return "named" }
-  replay.roll_named(event, options) catch e { "{e}" }
-}
-
-test "a refusal has the roll's position in the history, and its names" {
-  expect roll_message("", shot) == `step 2: in "", the event's name is empty`
-  expect roll_message("shot", [("hit", 1.0), ("", 0.0)])
-    == `step 2: in "shot", an option's name is empty`
-  expect roll_message("toss", coin + coin) == `step 2: in "toss", option "heads" is listed twice`
-  expect roll_message("shot", [("hit", 1.0), ("miss", each(-1.0, F64.nan(), F64.infinity()))])
-    == `step 2: in "shot", the weight of option "miss" is negative or isn't finite`
-  expect roll_message("shot", []) == `step 2: in "shot", no option has a weight above zero`
-  expect roll_message("shot", [("hit", -0.0)])
-    == `step 2: in "shot", no option has a weight above zero`
 }
 
 test "each roll's event and outcome can be read by name, in a replay and in a report" {

@@ -19,25 +19,6 @@ test "a row's weights go to the step's options in their recorded order, and the 
   expect report.step_counts[0].different == 10_000 and report.step_counts[1].same == 10_000
 }
 
-test "a row with more weights than its named step has options is refused" {
-  expect bad_morning().what_if_odds([[0.6, 0.4, each(0.1, 0.0)], [-1.0]], _ => 0) fails Refusal {
-    step: 0,
-    reason: :named("weather", :too_many_weights),
-  }
-}
-
-test "a bad row is refused with the names of its step" {
-  expect bad_morning().what_if_odds([[1.0], [1.0, -1.0]], _ => 0) fails Refusal {
-    step: 1,
-    reason: :named("traffic", :bad_weight("slow")),
-  }
-
-  expect bad_morning().what_if_odds([[1.0], [1.0], []], _ => 0) fails Refusal {
-    step: 2,
-    reason: :nothing_possible,
-  }
-}
-
 test "a table gives the histories of the policy that rolls its steps, and then unnamed ones" (
   seed: Int,
 ) {

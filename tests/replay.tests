@@ -1,11 +1,6 @@
 import sameluck { Record, Refusal, Step }
 
-import ./helpers { float_from }
-
-// Each step had two options at even odds.
-fn even_record(outcomes: [Int]) -> Record {
-  Record(outcomes.map(outcome => Step { odds: [1.0, 1.0], outcome }))
-}
+import ./helpers { even_record, float_from }
 
 fn rolled(record: Record, new_odds: [List<F64>], draw: Int, seed: Int = 0) -> List<Int> {
   var replay = record.replay(draw, seed)
@@ -65,16 +60,6 @@ test "the departure is the first step that differs, or where one history stops" 
   }
 
   expect replay.outcomes == forced and replay.departure() == departure
-}
-
-test "bad odds are refused with their step, and use up no luck" {
-  record = even_record([0, 0])
-  var replay = record.replay(each(0..20)), undisturbed = copy replay
-  expect replay.roll([1.0, 2.0]) == undisturbed.roll([1.0, 2.0])
-  expect replay.roll([]) fails Refusal { step: 1, reason: :nothing_possible }
-  expect replay.roll([0.0, -0.0]) fails Refusal { step: 1, reason: :nothing_possible }
-  expect replay.roll([1.0, F64.nan()]) fails Refusal { step: 1, reason: :bad_weight(1) }
-  expect replay.roll([1.0, 3.0]) == undisturbed.roll([1.0, 3.0])
 }
 
 test "a step's luck doesn't depend on what was rolled before it, in the record or past its end" {

@@ -1,13 +1,6 @@
 import sameluck { Record, Refusal, Replay, Step }
 
-import ./helpers { is_near }
-
-const miss = 0
-const hit = 1
-
-fn three_misses() -> Record {
-  Record(List.filled(3, Step { odds: [0.7, 0.3], outcome: miss }))
-}
+import ./helpers { hit, hit_count, is_near, miss, three_misses }
 
 // Says whether a shot went in. At 65%, each miss at 30% becomes a hit half of the time.
 fn shoot_until_hit(edit replay: Replay, tries: Int) -> Bool {
@@ -73,8 +66,6 @@ test "a policy's failures reach the caller" {
   }) fails GaveUp {}
 }
 
-fn hit_count(outcomes: [Int]) -> Int { outcomes.count(outcome => outcome == hit) }
-
 test "a table of new odds gives the histories of the policy that rolls them" (seed: Int) {
   record = three_misses()
   new_odds: List<List<F64>> = [[0.7, 0.3], [0.35, 0.65], [0.1, 0.9], [0.5, 0.5]]
@@ -90,13 +81,6 @@ test "a table of unchanged odds changes nothing" {
   report = record.what_if_odds(record.steps.map(step => step.odds), hit_count)
   expect report.changed_count == 0 and report.departure_counts == [0, 0, 0]
   expect report.histories.all(history => history.outcomes == [hit, miss])
-}
-
-test "a table is refused at its first bad step" {
-  expect three_misses().what_if_odds([[1.0], [0.0, 0.0], [-1.0]], hit_count) fails Refusal {
-    step: 1,
-    reason: :nothing_possible,
-  }
 }
 
 // In how many draws two lost games are both saved. Each is saved in half of its own.
