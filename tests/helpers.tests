@@ -1,5 +1,5 @@
 // Odds, records and helpers that several files of tests share.
-import sameluck { Record, Replay, Step }
+import sameluck { Record, Replay, Step, StepCounts }
 
 // The positions of an unnamed shot's options.
 pub const miss = 0
@@ -9,6 +9,8 @@ pub const shot: List<(Text, F64)> = [("miss", 0.7), ("hit", 0.3)]
 pub const coin: List<(Text, F64)> = [("heads", 1.0), ("tails", 1.0)]
 pub const weather: List<(Text, F64)> = [("sun", 0.6), ("rain", 0.4)]
 pub const traffic: List<(Text, F64)> = [("clear", 0.5), ("slow", 0.3), ("jam", 0.2)]
+
+pub const always_same = StepCounts { same: 10_000, different: 0, never_met: 0 }
 
 pub fn fair_toss() -> Step { Step { odds: [0.5, 0.5], outcome: 1 } }
 

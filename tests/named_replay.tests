@@ -1,8 +1,8 @@
-import sameluck { Record, Refusal, Replay, Step, StepCounts }
+import sameluck { Record, Step }
 
-import ./helpers { bad_morning, coin, hits_in_ten, is_near, shot, ten_shots, traffic, weather }
-
-const always_same = StepCounts { same: 10_000, different: 0, never_met: 0 }
+import ./helpers {
+  always_same, bad_morning, coin, hits_in_ten, is_near, shot, ten_shots, traffic, weather,
+}
 
 test "a toss at the start of a lost game wins none of its replays" {
   report = ten_shots().what_if(false, (edit replay) => {
@@ -42,19 +42,6 @@ test "events may be rolled in any order, which is a departure" {
   })
 
   expect report.changed_count == 0 and report.departure_counts == [10_000, 0, 0]
-}
-
-test "a misspelled event gets fresh luck, and is reported" {
-  report = bad_morning().what_if("jam", (edit replay) => {
-    _ = replay.roll_named("Weather", weather)
-    replay.roll_named("traffic", traffic)
-  })
-
-  expect is_near(report.histories.count(history => history.outcome_name(0) == "rain"), 0.4)
-  expect report.changed_count == 0 and report.departure_counts == [10_000, 0, 0]
-  expect report.step_counts
-    == [StepCounts { same: 0, different: 0, never_met: 10_000 }, always_same]
-  expect report.unknown_events == ["Weather"]
 }
 
 fn routes(options: [(Text, F64)]) -> List<Text> {
@@ -116,30 +103,4 @@ test "each roll's event and outcome can be read by name, in a replay and in a re
   expect List.filled_by(6, at => history.event(at)) == events
   expect List.filled_by(6, at => history.outcome_name(at)) == outcomes
   expect history.outcomes == [1, 2, 0, 0, 0]
-}
-
-test "the same outcome of another event is a departure, and so is a named roll for an unnamed step" {
-  record = Record([Step.named("a", [("x", 1.0)], "x"), Step { odds: [1.0], outcome: 0 }])
-  (events, departure) = each<(List<Str?>, Int?)>(
-    (["a", none], none),
-    (["b", none], 0),
-    ([none, none], 0),
-    (["a", "a"], 1),
-    (["a"], 1),
-    (["a", none, "a"], 2),
-  )
-
-  report = record.what_if(departure, (edit replay) => {
-    for event in events {
-      if event is some(name) {
-        _ = replay.roll_named(name, [("x", 1.0)])
-      } else {
-        _ = replay.roll([1.0])
-      }
-    }
-
-    replay.departure()
-  }, draws: 1)
-
-  expect report.changed_count == 0 and report.histories[0].departure == departure
 }

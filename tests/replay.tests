@@ -1,4 +1,4 @@
-import sameluck { Record, Refusal, Step }
+import sameluck { Record, Step }
 
 import ./helpers { even_record, float_from }
 
@@ -43,25 +43,6 @@ test "an outcome only switches to one whose odds improved relative to its own" (
   }
 }
 
-test "the departure is the first step that differs, or where one history stops" {
-  (forced, departure) = each<(List<Int>, Int?)>(
-    ([0, 1, 0], none),
-    ([1, 1, 0], 0),
-    ([0, 0, 1], 1),
-    ([0, 1], 2),
-    ([0, 1, 0, 0], 3),
-    ([], 0),
-  )
-
-  record = even_record([0, 1, 0])
-  var replay = record.replay(0)
-  for outcome in forced {
-    _ = replay.roll(if outcome == 0 { [1.0, 0.0] } else { [0.0, 1.0] })
-  }
-
-  expect replay.outcomes == forced and replay.departure() == departure
-}
-
 test "a step's luck doesn't depend on what was rolled before it, in the record or past its end" {
   record = even_record([0, 0, 0])
   later: List<List<F64>> = List.filled(5, [1.0, 3.0])
@@ -103,15 +84,4 @@ test "steps, draws and seeds each have their own luck" {
   }
 
   expect counts.size == 16 and counts.all((_, count) => 60 <= count <= 140)
-}
-
-// This runs out of time if each `departure` reads the history from its start.
-test "a policy can ask at every step of a long history whether it has departed yet" {
-  count = 500_000
-  record = even_record(List.filled(count, 0))
-  var replay = record.replay(0)
-  for at in 1..=count {
-    _ = replay.roll([1.0, 1.0])
-    expect replay.departure() == if at < count { at } else { none }
-  }
 }

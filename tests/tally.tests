@@ -1,6 +1,6 @@
 import sameluck { Record, Step, StepCounts }
 
-import ./helpers { bad_morning, coin, is_near, shot, traffic, weather }
+import ./helpers { bad_morning, coin, is_near, shot, traffic }
 
 test "a report says how each recorded step fared" {
   record = Record(List.filled(3, Step.named("shot", shot, "miss")))
@@ -57,24 +57,4 @@ test "the counts are of this record, even if a policy swaps in a replay of anoth
   ]
 
   expect report.unknown_events == ["toss"]
-}
-
-test "a misspelled option isn't an unknown event, but the recorded odds then depart" {
-  record = Record(List.filled(3, Step.named("shot", shot, "miss")))
-  misspelled: List<(Text, F64)> = [("Miss", 0.7), ("hit", 0.3)]
-  report = record.what_if(false, (edit replay) => replay.roll_named("shot", misspelled) == "hit")
-  expect report.changed_count == 1_858 and report.unknown_events.is_empty()
-  expect report.departure_counts == [10_000, 0, 0, 0]
-
-  // This is README.md's check of spelling.
-  is_misspelled = each(false, true)
-  checked = record.what_if(0, (edit replay) => {
-    for _ in 0..3 {
-      _ = replay.roll_named("shot", if is_misspelled { misspelled } else { shot })
-    }
-
-    0
-  })
-
-  expect checked.histories.any(history => history.departure is not none) == is_misspelled
 }

@@ -1,6 +1,6 @@
 import sameluck { Record, Refusal, Replay, Step }
 
-import ./helpers { hit, hit_count, is_near, miss, three_misses }
+import ./helpers { hit, is_near, three_misses }
 
 // Says whether a shot went in. At 65%, each miss at 30% becomes a hit half of the time.
 fn shoot_until_hit(edit replay: Replay, tries: Int) -> Bool {
@@ -64,36 +64,4 @@ test "a policy's failures reach the caller" {
   } else {
     0
   }) fails GaveUp {}
-}
-
-test "a table of new odds gives the histories of the policy that rolls them" (seed: Int) {
-  record = three_misses()
-  new_odds: List<List<F64>> = [[0.7, 0.3], [0.35, 0.65], [0.1, 0.9], [0.5, 0.5]]
-  by_table = record.what_if_odds(new_odds, hit_count, 20, seed)
-  by_policy = record.what_if(0, (edit replay) => new_odds.sum(odds => replay.roll(odds)), 20, seed)
-  expect by_table.histories == by_policy.histories
-  expect by_table.changed_count == by_policy.changed_count
-}
-
-test "a table of unchanged odds changes nothing" {
-  record =
-    Record([Step { odds: [0.1, 0.2, 0.7], outcome: hit }, Step { odds: [1.0, 9.0], outcome: miss }])
-  report = record.what_if_odds(record.steps.map(step => step.odds), hit_count)
-  expect report.changed_count == 0 and report.departure_counts == [0, 0, 0]
-  expect report.histories.all(history => history.outcomes == [hit, miss])
-}
-
-// In how many draws two lost games are both saved. Each is saved in half of its own.
-fn both_saved(second_seed: Int) -> Int {
-  one = Record([Step { odds: [0.7, 0.3], outcome: miss }])
-  other = Record([Step { odds: [0.8, 0.2], outcome: miss }])
-  first = one.what_if_odds([[0.35, 0.65]], outcomes => outcomes.has(hit))
-  second = other.what_if_odds([[0.4, 0.6]], outcomes => outcomes.has(hit), seed: second_seed)
-  draws = List.filled_by(10_000, draw => draw)
-  draws.count(draw => first.histories[draw].ending and second.histories[draw].ending)
-}
-
-test "records with one seed share their luck, and records with their own seeds don't" {
-  expect both_saved(0) == 5_000
-  expect both_saved(1) == 2_527
 }

@@ -1,6 +1,23 @@
-import sameluck { Record, Refusal, Step }
+import sameluck { Record, Step }
 
-import ./helpers { bad_morning, shot }
+import ./helpers { bad_morning, hit, hit_count, miss, shot, three_misses }
+
+test "a table of new odds gives the histories of the policy that rolls them" (seed: Int) {
+  record = three_misses()
+  new_odds: List<List<F64>> = [[0.7, 0.3], [0.35, 0.65], [0.1, 0.9], [0.5, 0.5]]
+  by_table = record.what_if_odds(new_odds, hit_count, 20, seed)
+  by_policy = record.what_if(0, (edit replay) => new_odds.sum(odds => replay.roll(odds)), 20, seed)
+  expect by_table.histories == by_policy.histories
+  expect by_table.changed_count == by_policy.changed_count
+}
+
+test "a table of unchanged odds changes nothing" {
+  record =
+    Record([Step { odds: [0.1, 0.2, 0.7], outcome: hit }, Step { odds: [1.0, 9.0], outcome: miss }])
+  report = record.what_if_odds(record.steps.map(step => step.odds), hit_count)
+  expect report.changed_count == 0 and report.departure_counts == [0, 0, 0]
+  expect report.histories.all(history => history.outcomes == [hit, miss])
+}
 
 test "a table of the recorded odds gives no departure from a named record" {
   report = bad_morning().what_if_odds([[0.6, 0.4], [0.5, 0.3, 0.2]], outcomes => copy outcomes)
