@@ -23,6 +23,8 @@ pub fn three_misses() -> Record {
   Record(List.filled(3, Step { odds: [0.7, 0.3], outcome: miss }))
 }
 
+pub fn three_named_misses() -> Record { Record(List.filled(3, Step.named("shot", shot, "miss"))) }
+
 // A game that was lost by one hit.
 pub fn ten_shots() -> Record {
   Record(

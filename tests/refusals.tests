@@ -49,11 +49,13 @@ test "the first of two bad steps is the one that's named" {
 
 // Named steps.
 
-// Says how a record fares that has this step after a valid one.
-fn step_message(step: Step) -> Text {
-  _ = Record([Step { odds: [1.0], outcome: 0 }, step]) catch e { return "{e}" }
+fn record_message(steps: List<Step>) -> Text {
+  _ = Record(steps) catch e { return "{e}" }
   "accepted"
 }
+
+// Says how a record fares that has this step after a valid one.
+fn step_message(step: Step) -> Text { record_message([Step { odds: [1.0], outcome: 0 }, step]) }
 
 fn shot_message(options: [(Text, F64)], outcome: Str) -> Text {
   step_message(Step.named("shot", options, outcome))
@@ -122,6 +124,29 @@ test "an empty name with no weight is still refused, unless it's just a blank ou
   var step = Step.named("shot", [("miss", 1.0)], "")
   step.outcome = 0
   expect step_message(step) == `step 1: in "shot", an option's name is empty`
+}
+
+test "a step with several faults is refused for its names first" {
+  (step, message) = each(
+    (
+      Step.named("shot", [("hit", 0.7), ("hit", 0.3)], ""),
+      `step 0: in "shot", option "hit" is listed twice`,
+    ),
+    (
+      Step.named("shot", [("", 0.7), ("hit", -1.0)], "x"),
+      `step 0: in "shot", an option's name is empty`,
+    ),
+    (Step.named("", [("hit", 0.7)], ""), `step 0: in "", the event's name is empty`),
+  )
+
+  expect record_message([step]) == message
+}
+
+test "a step whose outcome has a name and no weight is still refused if that name is a repeat" {
+  var step = Step.named("shot", [("hit", 0.7), ("hit", 0.3)], "hit")
+  step.odds = [0.7]
+  step.outcome = 1
+  expect step_message(step) == `step 1: in "shot", option "hit" is listed twice`
 }
 
 // Rolls.

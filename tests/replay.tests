@@ -1,6 +1,6 @@
 import sameluck { Record, Step }
 
-import ./helpers { even_record, float_from }
+import ./helpers { coin, even_record, float_from }
 
 fn rolled(record: Record, new_odds: [List<F64>], draw: Int, seed: Int = 0) -> List<Int> {
   var replay = record.replay(draw, seed)
@@ -84,4 +84,21 @@ test "steps, draws and seeds each have their own luck" {
   }
 
   expect counts.size == 16 and counts.all((_, count) => 60 <= count <= 140)
+}
+
+fn fresh_outcomes(draw: Int) -> List<Int> {
+  record = Record([])
+  var replay = record.replay(draw)
+  for _ in 0..32 {
+    _ = replay.roll([1.0, 1.0])
+    _ = replay.roll_named("toss", coin)
+  }
+
+  replay.outcomes
+}
+
+test "draws that differ by 2^62 share their luck, in named rolls and unnamed ones" {
+  outcomes = fresh_outcomes(5)
+  expect outcomes.size == 64 and fresh_outcomes(6) != outcomes
+  expect fresh_outcomes(5 + (1 << 62)) == outcomes and fresh_outcomes(5 - (1 << 62)) == outcomes
 }

@@ -1,6 +1,6 @@
 import sameluck { Record, Refusal, Step, StepCounts }
 
-import ./helpers { bad_morning, coin, shot, ten_shots, traffic, weather }
+import ./helpers { bad_morning, coin, shot, ten_shots, three_named_misses, traffic, weather }
 
 test "a new replay has nothing to take back" (draw: Int, seed: Int) {
   record = bad_morning()
@@ -120,4 +120,18 @@ test "a report has no trace of a named roll that was taken back after unnamed on
   })
 
   expect reports[0].histories == reports[1].histories
+}
+
+test "a shot that's taken back and rolled at better odds meets the first shot's luck" {
+  record = three_named_misses()
+  better: List<(Text, F64)> = [("miss", 0.35), ("hit", 0.65)]
+  report = record.what_if("miss", (edit replay) => {
+    _ = replay.roll_named("shot", shot)
+    _ = replay.take_back()
+    replay.roll_named("shot", better)
+  })
+
+  expect report.changed_count == 5_050 and report.departure_counts == [5_050, 4_950, 0, 0]
+  expect report.histories
+    == record.what_if("miss", (edit replay) => replay.roll_named("shot", better)).histories
 }

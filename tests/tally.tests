@@ -1,9 +1,9 @@
 import sameluck { Record, Step, StepCounts }
 
-import ./helpers { bad_morning, coin, is_near, shot, traffic }
+import ./helpers { bad_morning, coin, is_near, shot, three_named_misses, traffic }
 
 test "a report says how each recorded step fared" {
-  record = Record(List.filled(3, Step.named("shot", shot, "miss")))
+  record = three_named_misses()
   report = record.what_if("lost", (edit replay) => {
     for _ in 0..3 {
       if replay.roll_named("shot", [("hit", 0.4), ("miss", 0.6)]) == "hit" { return "won" }
