@@ -3,7 +3,7 @@
 
 pub module
 
-part tally
+part step, record, tally
 
 must not panic
 must terminate
@@ -24,54 +24,8 @@ import ./sequence { Rewinder, advanced, first_number, nth_number, stream }
 
 pub type NamedOdds = named_luck.NamedOdds
 
-// One random event that was observed. `odds` has a weight for each option, and needn't add up to 1.
-// `outcome` is the position of the option that came up, counting from 0.
-pub data Step { odds: List<F64>, outcome: Int, names: Names? = none }
-
 pub type Names = names.Names
 pub type NamedOutcome = names.NamedOutcome
-
-// A step of a named event. Each option is a name and a weight, and `outcome` is one of the names.
-pub fn Step.named(event: Str, options: [(Text, F64)], outcome: Str) -> Step {
-  claim result.event() == event and result.outcome_name() == outcome
-  claim every at, option in options {
-    result.option_name(at) == option.0 and identical(result.odds.get(at), option.1)
-  }
-
-  claim result.odds.size == options.size
-  claim result.could_happen()
-    == (can_roll_named(event, options) and named_odds(options).weight(outcome) > 0)
-
-  var listed = names_of(event, options)
-  position = listed.options.find(outcome) else options.size
-
-  // An outcome that isn't an option gets a name and no weight, so that its refusal can print it.
-  if position == options.size { listed.options.push(outcome) }
-  Step { odds: weights_of(options), outcome: position, names: listed }
-}
-
-// The name of its event, or none if it's unnamed.
-pub fn Step.event(self) -> Str? { (try @names).event }
-
-// The name of its outcome, or none if it's unnamed.
-pub fn Step.outcome_name(self) -> Str? { @option_name(@outcome) }
-
-// The name of the option at this position, or none if it's unnamed or there's no such option.
-pub fn Step.option_name(self, option: Int) -> Str? { try (try @names).options.get(option) }
-
-// These odds, with the step's names for their options.
-internal fn Step.with_names(self, odds: [F64]) -> NamedOdds {
-  NamedOdds { options: if @names is some(listed) { listed.options } else { [] }, odds }
-}
-
-fn Step.fault(self) -> Reason? {
-  in_weights = fault_in_observation(@odds, @outcome)
-  listed = @names else return in_weights
-
-  // This is how `Step.named` lists an outcome that isn't an option.
-  is_stray = @outcome == @odds.size == listed.options.size - 1
-  listed.fault(@odds.size, in_weights, if is_stray { @outcome } else { none })
-}
 
 pub type Reason = odds.Reason
 pub type NamedReason = names.NamedReason
@@ -81,37 +35,6 @@ pub data Refusal { step: Int, reason: Reason }
 
 Refusal is Shown {
   fn text(self) -> Text { "step {@step}: {@reason}" }
-}
-
-// What really happened.
-pub type Record { pub readonly steps: List<Step>, index: events.Index }
-  claim every step in @steps { step.could_happen() }
-  claim @index.is_of(step_events(@steps))
-
-Record is Equal
-
-// Fails at the first step that couldn't have happened, since no luck would agree with it.
-pub fn Record.new(take steps: List<Step>) -> Record fails Refusal {
-  claim succeeds == every step in old steps { step.could_happen() }
-  claim if succeeds { identical(result.steps, old steps) }
-  claim if fails Refusal { step: at, .. } {
-    0 <= at < (old steps).size
-      and not (old steps)[at].could_happen()
-      and every step in (old steps)[..at] { step.could_happen() }
-  }
-
-  for at, step in steps {
-    if step.fault() is some(reason) { fail Refusal { step: at, reason } }
-  }
-
-  index = events.Index(steps.map(step => step.event()))
-  Record { steps, index }
-}
-
-pub fn Record.outcomes(self) -> List<Int> {
-  claim result.size == @steps.size and every at, step in @steps { result[at] == step.outcome }
-
-  @steps.map(step => step.outcome)
 }
 
 // One alternative history in the making. Its nth roll of an event meets the luck of the record's
@@ -588,9 +511,7 @@ fn count_departures(departures: [Int?], step_count: Size) -> List<Int> {
   counts
 }
 
-// The event of each step in a record, and of each roll in a history.
-pub spec fn step_events(steps: [Step]) -> [Str?] { steps.map(step => step.event()) }
-
+// The event of each roll in a history.
 pub spec fn roll_events(outcomes: [Int], named: [NamedOutcome?]) -> [Str?] {
   range_list(0, outcomes.size).map(at => event_in(named, at))
 }
@@ -606,25 +527,6 @@ proof fn one_more_roll(
 
   claim roll_events(next_outcomes, next_named)
     == roll_events(outcomes, named) + [event_in(next_named, outcomes.size)]
-}
-
-// The step that an event's nth roll meets, if there is one.
-pub spec fn nth_step(steps: [Step], event: Str?, nth: Int) -> Step? {
-  at = find_nth(step_events(steps), event, nth) else return none
-  steps[at]
-}
-
-// A named roll's options, as a list of names and a list of weights.
-pub spec fn named_odds(options: [(Text, F64)]) -> NamedOdds {
-  NamedOdds { options: options.map(option => option.0), odds: options.map(option => option.1) }
-}
-
-// Whether no name is empty, no option is listed twice, and the weights can be rolled.
-pub spec fn can_roll_named(event: Str, options: [(Text, F64)]) -> Bool {
-  not event.is_empty()
-    and (every option in options { not option.0.is_empty() })
-    and names.are_distinct(named_odds(options).options)
-    and can_roll(named_odds(options).odds)
 }
 
 // Whether `outcome` is what these odds give in a draw's nth unnamed roll. Nothing that was rolled
@@ -882,18 +784,6 @@ pub spec fn is_first_departure(
     }
 }
 
-// Whether an outcome is the observed one, or one whose odds improved relative to the observed
-// one's.
-pub spec fn Step.allows(self, outcome: Int, new_odds: [F64]) -> Bool {
-  outcome == @outcome or has_improved(outcome, @outcome, @odds, new_odds)
-}
-
-// The same for a named outcome.
-pub spec fn Step.allows_by_name(self, outcome: Str, rolled: NamedOdds) -> Bool {
-  observed = @outcome_name() else return false
-  outcome == observed or has_improved_by_name(outcome, observed, @with_names(@odds), rolled)
-}
-
 // With a step's own list of options, going by name and going by position are the same.
 proof fn names_keep_positions(step: Step, outcome: Int, odds: [F64]) {
   require step.could_happen(), fits_int(outcome), odds.size <= Size.max_items()
@@ -902,15 +792,4 @@ proof fn names_keep_positions(step: Step, outcome: Int, odds: [F64]) {
       and step.allows_by_name(name, step.with_names(odds)) {
     step.allows(outcome, odds)
   }
-}
-
-// Whether a step's weights are finite and not negative, its outcome's is above zero, and any names
-// that it has are in order.
-pub spec fn Step.could_happen(self) -> Bool {
-  has_only_weights(@odds) and is_possible(@odds, @outcome) and @has_names_for(@odds)
-}
-
-pub spec fn Step.has_names_for(self, odds: [F64]) -> Bool {
-  listed = @names else return true
-  listed.fit(odds.size)
 }
