@@ -3,7 +3,7 @@
 
 pub module
 
-part step, record, odds_table, tally
+part step, record, report, tally, odds_table
 
 must not panic
 must terminate
@@ -317,9 +317,6 @@ fn Replay.into_history(take self) -> (List<Int>, List<NamedOutcome?>) {
   (outcomes, named)
 }
 
-// How many alternative histories to draw.
-pub type Draws = Size where it >= 1
-
 // What might have happened. `outcomes`, `departure` and `names` are as in a `Replay`, and `names`
 // ends at the last named roll.
 pub data History<Ending: Owned> {
@@ -341,84 +338,6 @@ pub fn History.outcome_name(self, at: Int) -> Str? {
   claim result == outcome_in(@names, at)
 
   outcome_at(@names, at)
-}
-
-pub type Report<Ending: Owned> {
-  pub readonly histories: List<History<Ending>>,  // One for each draw, in order.
-  pub readonly changed_count: Size,               // How many of them didn't end as the record did.
-
-  // How many first departed at each step. The last is for those that went on past the record's end.
-  pub readonly departure_counts: List<Int>,
-  pub readonly step_counts: List<StepCounts>,  // One for each recorded step.
-
-  // Each event that was rolled but is nowhere in the record, once, in order of first appearance.
-  pub readonly unknown_events: List<Text>,
-}
-
-// How often the ending changed, from 0 to 1.
-pub fn Report.change_rate(self) -> F64 { F64(@changed_count) / F64(@histories.size) }
-
-// Draws alternative histories under a policy, and compares their endings with the actual one.
-//
-// The policy is called once for each draw. It plays from the first step, calls `roll` or
-// `roll_named` for each random event, and returns how things ended. It may choose its odds by what
-// it has rolled so far, take rolls back, and stop before or after the record does. Its history is
-// what's left when it returns. If it fails, so does this call.
-pub fn Record.what_if<Ending: Owned + Equal, E>(
-  self,
-  actual_ending: Ending,
-  policy: fn(edit Replay) -> Ending fails E,
-  draws: Draws = 10_000,
-  seed: Int = 0,
-) -> Report<Ending> fails E {
-  claim if succeeds {
-    result.histories.size == draws
-      and result.changed_count == result.histories.count(drawn => drawn.ending != actual_ending)
-      and has_true_departures(result.histories, @steps)
-      and result.departure_counts.size == @steps.size + 1
-      and counts_departures(result.departure_counts, result.histories)
-  }
-
-  claim if succeeds { counts_steps(result.step_counts, result.histories, @steps) }
-  claim if succeeds {
-    lists_unknown(result.unknown_events, result.histories, @steps)
-  }
-
-  var histories = List<History<Ending>>()
-  for draw in 0..draws {
-    var replay = @replay(draw, seed)
-    ending = policy(edit replay)
-    (outcomes, named) = replay.into_history()
-
-    // The replay's own departure wouldn't do, since a policy can swap in another record's replay.
-    departure = @departure_of(outcomes, named)
-    histories.push(History { outcomes, departure, ending, names: named })
-  }
-
-  changed_count = histories.count(history => history.ending != actual_ending)
-  departure_counts = count_departures(histories.map(history => history.departure), @steps.size)
-  rolls = histories.map(history => Rolls { outcomes: history.outcomes, names: history.names })
-  step_counts = @count_steps(rolls)
-  unknown_events = @unknown_events(rolls)
-  Report { histories, changed_count, departure_counts, step_counts, unknown_events }
-}
-
-// This isn't generic, since a user's release would have to prove its index again for each type of
-// ending, and would fail to.
-fn count_departures(departures: [Int?], step_count: Size) -> List<Int> {
-  proved require every departure in departures {
-    if departure is some(at) { 0 <= at <= step_count }
-  }
-
-  claim result.size == step_count + 1
-  claim every at, count in result { count == departures.count(departure => departure == at) }
-
-  var counts = List.filled(step_count + 1, 0)
-  for departure in departures {
-    if departure is some(at) { counts[at] += 1 }
-  }
-
-  counts
 }
 
 // The event of each roll in a history.
@@ -543,19 +462,6 @@ pub proof fn fated_names_agree(
     unrecorded = NamedOdds { options: [], odds: [] }
     named_luck.winners_agree(one, one_odds, other, other_odds, unrecorded, none, step_seed)
   }
-}
-
-pub spec fn has_true_departures<Ending: Owned>(
-  histories: [History<Ending>],
-  steps: [Step],
-) -> Bool {
-  every history in histories {
-    is_first_departure(history.departure, history.outcomes, history.names, steps)
-  }
-}
-
-pub spec fn counts_departures<Ending: Owned>(counts: [Int], histories: [History<Ending>]) -> Bool {
-  every at, count in counts { count == histories.count(history => history.departure == at) }
 }
 
 // Whether the roll at `at` has this step's event and outcome. Named outcomes go by their names.

@@ -1,13 +1,38 @@
-// What a report counts besides departures and endings. None of this is generic, so that a user's
-// release needn't prove it again for each type of ending.
+// What a report counts about its histories' rolls: where they departed, how each step fared, and
+// which events were unknown. None of this code is generic, since a user's release would have to
+// prove it again for each type of ending, and would fail to for the index in `count_departures`.
 part of sameluck
+
+// A history without its ending.
+data Rolls { outcomes: [Int], names: [NamedOutcome?] }
+
+// Departures.
+
+fn count_departures(departures: [Int?], step_count: Size) -> List<Int> {
+  proved require every departure in departures {
+    if departure is some(at) { 0 <= at <= step_count }
+  }
+
+  claim result.size == step_count + 1
+  claim every at, count in result { count == departures.count(departure => departure == at) }
+
+  var counts = List.filled(step_count + 1, 0)
+  for departure in departures {
+    if departure is some(at) { counts[at] += 1 }
+  }
+
+  counts
+}
+
+pub spec fn counts_departures<Ending: Owned>(counts: [Int], histories: [History<Ending>]) -> Bool {
+  every at, count in counts { count == histories.count(history => history.departure == at) }
+}
+
+// Steps.
 
 // How many histories met a recorded step and got the same outcome, met it and got another, or never
 // met it. The three add up to the draws.
 pub data StepCounts { same: Int, different: Int, never_met: Int }
-
-// A history without its ending.
-data Rolls { outcomes: [Int], names: [NamedOutcome?] }
 
 // It only visits the steps that each history met, so short histories of a long record stay cheap.
 fn Record.count_steps(self, histories: [Rolls]) -> List<StepCounts> {
@@ -78,6 +103,55 @@ fn Record.count_meetings(self, rolls: Rolls, edit totals: List<StepCounts>) {
   }
 }
 
+pub spec fn counts_steps<Ending: Owned>(
+  totals: [StepCounts],
+  histories: [History<Ending>],
+  steps: [Step],
+) -> Bool {
+  totals.size == steps.size and every at, total in totals {
+    total.same == histories.count(it => fate(it.outcomes, it.names, steps, at) is :same)
+      and total.different
+        == histories.count(it => fate(it.outcomes, it.names, steps, at) is :different)
+      and total.never_met
+        == histories.count(it => fate(it.outcomes, it.names, steps, at) is :never_met)
+      and total.same + total.different + total.never_met == histories.size
+  }
+}
+
+type Fate = same | different | never_met
+
+// How the recorded step at `at` fared in a history.
+spec fn fate(outcomes: [Int], named: [NamedOutcome?], steps: [Step], at: Int) -> Fate {
+  roll = meeting(roll_events(outcomes, named), steps, at) else return :never_met
+  if repeats_step(outcomes, named, roll, steps[at]) { :same } else { :different }
+}
+
+spec fn StepCounts.adds_to(self, before: StepCounts, fared: Fate) -> Bool {
+  @same == before.same + Int(fared is :same)
+    and @different == before.different + Int(fared is :different)
+    and @never_met == before.never_met - Int(fared is not :never_met)
+}
+
+// The position of the roll that meets a step. An event's nth step is met by its nth roll.
+spec fn meeting(rolled: [Str?], steps: [Step], at: Int) -> Int? {
+  if not 0 <= at < steps.size { return none }
+  find_nth(rolled, steps[at].event(), rank(step_events(steps), at))
+}
+
+// A roll meets just the step that's looked up for it.
+proof fn meeting_is_mutual(rolled: [Str?], steps: [Step], roll: Int) {
+  require 0 <= roll < rolled.size
+
+  claim every step in 0..steps.size {
+    (meeting(rolled, steps, step) == roll)
+      == (find_nth(step_events(steps), rolled[roll], rank(rolled, roll)) == step)
+  } by {
+    events.rank_is_found(rolled, roll)
+  }
+}
+
+// Unknown events.
+
 fn Record.unknown_events(self, histories: [Rolls]) -> List<Text> {
   claim result == first_appearances(all_unknown_in(histories, @steps))
 
@@ -141,51 +215,4 @@ proof fn one_more_appearance(rolled: [Text], event: Text) {
 
   claim first_appearances(rolled + [event])
     == if before.has(event) { before } else { before + [event] }
-}
-
-pub spec fn counts_steps<Ending: Owned>(
-  totals: [StepCounts],
-  histories: [History<Ending>],
-  steps: [Step],
-) -> Bool {
-  totals.size == steps.size and every at, total in totals {
-    total.same == histories.count(it => fate(it.outcomes, it.names, steps, at) is :same)
-      and total.different
-        == histories.count(it => fate(it.outcomes, it.names, steps, at) is :different)
-      and total.never_met
-        == histories.count(it => fate(it.outcomes, it.names, steps, at) is :never_met)
-      and total.same + total.different + total.never_met == histories.size
-  }
-}
-
-type Fate = same | different | never_met
-
-// How the recorded step at `at` fared in a history.
-spec fn fate(outcomes: [Int], named: [NamedOutcome?], steps: [Step], at: Int) -> Fate {
-  roll = meeting(roll_events(outcomes, named), steps, at) else return :never_met
-  if repeats_step(outcomes, named, roll, steps[at]) { :same } else { :different }
-}
-
-// The position of the roll that meets a step. An event's nth step is met by its nth roll.
-spec fn meeting(rolled: [Str?], steps: [Step], at: Int) -> Int? {
-  if not 0 <= at < steps.size { return none }
-  find_nth(rolled, steps[at].event(), rank(step_events(steps), at))
-}
-
-// A roll meets just the step that's looked up for it.
-proof fn meeting_is_mutual(rolled: [Str?], steps: [Step], roll: Int) {
-  require 0 <= roll < rolled.size
-
-  claim every step in 0..steps.size {
-    (meeting(rolled, steps, step) == roll)
-      == (find_nth(step_events(steps), rolled[roll], rank(rolled, roll)) == step)
-  } by {
-    events.rank_is_found(rolled, roll)
-  }
-}
-
-spec fn StepCounts.adds_to(self, before: StepCounts, fared: Fate) -> Bool {
-  @same == before.same + Int(fared is :same)
-    and @different == before.different + Int(fared is :different)
-    and @never_met == before.never_met - Int(fared is not :never_met)
 }
