@@ -3,7 +3,7 @@
 
 pub module
 
-part step, record, report, tally, odds_table
+part step, record, history, departure, fixed_luck, report, tally, odds_table
 
 must not panic
 must terminate
@@ -233,11 +233,6 @@ fn Replay.roll_listed(edit self, listed: Names, odds: [F64]) -> Int fails Refusa
   outcome
 }
 
-// The seed of a named event's nth roll. Each event's seeds count up from a random start of its own.
-fn seed_for(event: Str, nth: Int, names_seed: u64) -> u64 {
-  named_luck.number_for(event, names_seed) +% u64.wrap(nth)
-}
-
 // Removes the last roll from the history, named or not, and returns whether there was one. Its luck
 // is put back, so the next roll of that event meets the same luck again.
 pub fn Replay.take_back(edit self) -> Bool {
@@ -278,223 +273,4 @@ pub fn Replay.outcome_name(self, at: Int) -> Str? {
   claim result == outcome_in(@names, at)
 
   outcome_at(@names, at)
-}
-
-// Returns the first step at which this history differs from the record in its event or its outcome,
-// or none if they're the same. If one is only the start of the other, that's the step where the
-// shorter one stops. It doesn't search the history, so a policy may ask at every step.
-pub fn Replay.departure(self) -> Int? {
-  claim is_first_departure(result, @outcomes, @names, @record.steps)
-
-  if @matched == @outcomes.size == @record.steps.size { none } else { @matched }
-}
-
-fn Record.departure_of(self, outcomes: [Int], named: [NamedOutcome?]) -> Int? {
-  claim is_first_departure(result, outcomes, named, @steps)
-
-  for at, outcome in outcomes {
-    if not @has_at(at, outcome, name_at(named, at)) { return at }
-  }
-
-  if outcomes.size < @steps.size { outcomes.size } else { none }
-}
-
-// Whether the record has a step at this position with the event and the outcome of this roll.
-fn Record.has_at(self, at: Int, outcome: Int, name: read NamedOutcome?) -> Bool {
-  step = @steps.get(at) else return false
-  named = name else return step.names is none and step.outcome == outcome
-  step.event() == named.event and step.outcome_name() == named.outcome
-}
-
-// Its outcomes and names, as a report keeps them: with no room for rolls that were taken back.
-fn Replay.into_history(take self) -> (List<Int>, List<NamedOutcome?>) {
-  var outcomes = @outcomes, named = names.trimmed(@names)
-  if @has_taken_back {
-    outcomes.shrink_to_fit()
-    named.shrink_to_fit()
-  }
-
-  (outcomes, named)
-}
-
-// What might have happened. `outcomes`, `departure` and `names` are as in a `Replay`, and `names`
-// ends at the last named roll.
-pub data History<Ending: Owned> {
-  outcomes: List<Int>,
-  departure: Int?,
-  ending: Ending,
-  names: List<NamedOutcome?> = [],
-}
-
-// The event of the roll at this position, or none if it's unnamed or there's no such roll.
-pub fn History.event(self, at: Int) -> Str? {
-  claim result == event_in(@names, at)
-
-  event_at(@names, at)
-}
-
-// The name of that roll's outcome, or none likewise.
-pub fn History.outcome_name(self, at: Int) -> Str? {
-  claim result == outcome_in(@names, at)
-
-  outcome_at(@names, at)
-}
-
-// The event of each roll in a history.
-pub spec fn roll_events(outcomes: [Int], named: [NamedOutcome?]) -> [Str?] {
-  range_list(0, outcomes.size).map(at => event_in(named, at))
-}
-
-proof fn one_more_roll(
-  outcomes: [Int],
-  named: [NamedOutcome?],
-  next_outcomes: [Int],
-  next_named: [NamedOutcome?],
-) {
-  require next_outcomes.size == outcomes.size + 1
-  require every at in 0..outcomes.size { event_in(next_named, at) == event_in(named, at) }
-
-  claim roll_events(next_outcomes, next_named)
-    == roll_events(outcomes, named) + [event_in(next_named, outcomes.size)]
-}
-
-// Whether `outcome` is what these odds give in a draw's nth unnamed roll. Nothing that was rolled
-// earlier has a say in it.
-pub spec fn is_fated(
-  outcome: Int,
-  odds: [F64],
-  steps: [Step],
-  nth: Int,
-  draw: Int,
-  seed: Int,
-) -> Bool {
-  step_seed = nth_number(stream(seed, draw), nth)
-  step = nth_step(steps, none, nth) else return luck.wins_race(outcome, odds, [], none, step_seed)
-  luck.wins_race(outcome, odds, step.odds, step.outcome, step_seed)
-}
-
-// The same for the nth roll of a named event.
-pub spec fn is_fated_by_name(
-  outcome: Str,
-  rolled: NamedOdds,
-  steps: [Step],
-  event: Str,
-  nth: Int,
-  draw: Int,
-  seed: Int,
-) -> Bool {
-  step_seed = named_seed(event, nth, draw, seed)
-  if nth_step(steps, event, nth) is some(step) {
-    named_luck.wins_race(
-      outcome,
-      rolled,
-      step.with_names(step.odds),
-      step.outcome_name(),
-      step_seed,
-    )
-  } else {
-    named_luck.wins_race(outcome, rolled, NamedOdds { options: [], odds: [] }, none, step_seed)
-  }
-}
-
-spec fn named_seed(event: Str, nth: Int, draw: Int, seed: Int) -> u64 {
-  named_luck.number_for(event, nth_number(stream(seed, draw), 0)) +% u64.wrap(nth)
-}
-
-// With the luck of one step, an outcome only gives way to one whose odds improved relative to it.
-pub proof fn fated_outcomes_agree(
-  one: Int,
-  one_odds: [F64],
-  other: Int,
-  other_odds: [F64],
-  steps: [Step],
-  at: Int,
-  draw: Int,
-  seed: Int,
-) {
-  require fits_int(draw), fits_int(seed)
-  require has_only_weights(one_odds), has_only_weights(other_odds)
-  require is_fated(one, one_odds, steps, at, draw, seed)
-  require is_fated(other, other_odds, steps, at, draw, seed)
-
-  claim one == other or has_improved(other, one, one_odds, other_odds)
-
-  // Both outcomes won a race over the same distances.
-  step_seed = nth_number(stream(seed, draw), at)
-  if nth_step(steps, none, at) is some(step) {
-    luck.winners_agree(one, one_odds, other, other_odds, step.odds, step.outcome, step_seed)
-  } else {
-    luck.winners_agree(one, one_odds, other, other_odds, [], none, step_seed)
-  }
-}
-
-// The same for a named event.
-pub proof fn fated_names_agree(
-  one: Str,
-  one_odds: NamedOdds,
-  other: Str,
-  other_odds: NamedOdds,
-  steps: [Step],
-  event: Str,
-  nth: Int,
-  draw: Int,
-  seed: Int,
-) {
-  require event.size <= Size.max_items(), fits_int(nth), fits_int(draw), fits_int(seed)
-  require is_fated_by_name(one, one_odds, steps, event, nth, draw, seed)
-  require is_fated_by_name(other, other_odds, steps, event, nth, draw, seed)
-
-  claim one == other or has_improved_by_name(other, one, one_odds, other_odds)
-
-  step_seed = named_seed(event, nth, draw, seed)
-  if nth_step(steps, event, nth) is some(step) {
-    recorded = step.with_names(step.odds)
-    named_luck.winners_agree(
-      one,
-      one_odds,
-      other,
-      other_odds,
-      recorded,
-      step.outcome_name(),
-      step_seed,
-    )
-  } else {
-    unrecorded = NamedOdds { options: [], odds: [] }
-    named_luck.winners_agree(one, one_odds, other, other_odds, unrecorded, none, step_seed)
-  }
-}
-
-// Whether the roll at `at` has this step's event and outcome. Named outcomes go by their names.
-pub spec fn repeats_step(outcomes: [Int], named: [NamedOutcome?], at: Int, step: Step) -> Bool {
-  0 <= at < outcomes.size
-    and event_in(named, at) == step.event()
-    and if step.names is none {
-      outcomes[at] == step.outcome
-    } else {
-      outcome_in(named, at) == step.outcome_name()
-    }
-}
-
-// Whether two histories agree for exactly their first `size` steps.
-spec fn is_shared_start(size: Int, outcomes: [Int], named: [NamedOutcome?], steps: [Step]) -> Bool {
-  0 <= size <= min(outcomes.size, steps.size)
-    and (every at in 0..size { repeats_step(outcomes, named, at, steps[at]) })
-    and (size == steps.size or not repeats_step(outcomes, named, size, steps[size]))
-}
-
-// Whether two histories agree before `departure` and not at it, or with none, agree throughout.
-pub spec fn is_first_departure(
-  departure: Int?,
-  outcomes: [Int],
-  named: [NamedOutcome?],
-  steps: [Step],
-) -> Bool {
-  shared = departure else outcomes.size
-  0 <= shared <= min(outcomes.size, steps.size)
-    and (every at in 0..shared { repeats_step(outcomes, named, at, steps[at]) })
-    and if shared < min(outcomes.size, steps.size) {
-      not repeats_step(outcomes, named, shared, steps[shared])
-    } else {
-      (departure is none) == (outcomes.size == steps.size)
-    }
 }
