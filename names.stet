@@ -3,7 +3,7 @@
 // A user's library for Python or Rust can only pass on a type that's declared in a pub module.
 pub module
 
-import ./odds { Reason }
+import ./odds { Reason, fault_in_observation, fault_in_weights, has_only_weights, is_possible }
 
 // An event's name, and a name for each option in its odds.
 pub data Names { event: Text, options: List<Text> }
@@ -74,27 +74,22 @@ pub spec fn are_distinct(options: [Text]) -> Bool {
 
 // Says why these names won't do for this many weights, if they won't. Otherwise it passes on any
 // fault that was found in the weights, with a name in place of its option's position.
-//
-// `stray` is the position of a name that's only there for an outcome that isn't an option. If that
-// name is empty, the outcome is at fault and no option is.
-pub fn Names.fault(self, weight_count: Int, in_weights: Reason?, stray: Int? = none) -> Reason? {
-  proved require stray is none or in_weights is not none
-
+internal fn Names.fault(self, weight_count: Int, in_weights: Reason?) -> Reason? {
   claim (result is none) == (@fit(weight_count) and in_weights is none)
 
-  if @own_fault(weight_count, stray) is some(reason) { return :named(@event, reason) }
+  if @own_fault(weight_count) is some(reason) { return :named(@event, reason) }
   reason = try in_weights
   :named(@event, @reword(reason) else return reason)
 }
 
-fn Names.own_fault(self, weight_count: Int, stray: Int?) -> NamedReason? {
-  claim if stray is none { (result is none) == @fit(weight_count) }
+fn Names.own_fault(self, weight_count: Int) -> NamedReason? {
+  claim (result is none) == @fit(weight_count)
 
   if @event.is_empty() { return :empty_event_name }
 
   var seen = Set<Str>()
-  for at, name in @options {
-    if name.is_empty() and at != stray { return :empty_option_name }
+  for name in @options {
+    if name.is_empty() { return :empty_option_name }
     if not seen.add(name) { return :repeated_option(name) }
   }
 
@@ -110,6 +105,34 @@ fn Names.reword(self, reason: Reason) -> NamedReason? {
     :impossible_outcome(option) => :impossible_outcome(try @options.get(option))
     :named(_, named) => named
   }
+}
+
+// An outcome that isn't an option is a stray, and only the next two functions know about those.
+// Making a step can't fail, so a stray is listed after the options, with no weight, for the record
+// to refuse by name.
+
+// Returns the position of a step's outcome, which is added to the list if it's a stray.
+internal fn Names.place_outcome(edit self, outcome: Str) -> Int {
+  if @options.find(outcome) is some(option) { return option }
+  @options.push(outcome)
+  @options.size - 1
+}
+
+// Says why a step with these names couldn't have happened, if it couldn't.
+internal fn Names.fault_in_step(self, odds: [F64], outcome: Int) -> Reason? {
+  claim (result is none)
+    == (@fit(odds.size) and has_only_weights(odds) and is_possible(odds, outcome))
+
+  is_stray =
+    outcome == odds.size == @options.size - 1 and @options.find(@options[outcome]) == outcome
+  if not is_stray {
+    return @fault(odds.size, fault_in_observation(odds, outcome))
+  }
+
+  // The real options are checked without it, so that a blank outcome isn't blamed on one of them.
+  offered = Names { event: @event, options: @options[..outcome] }
+  offered.fault(odds.size, fault_in_weights(odds))
+    else :named(@event, :unknown_outcome(@options[outcome]))
 }
 
 // What a named roll gave.

@@ -64,7 +64,7 @@ internal fn weight_of(odds: [F64], option: Int) -> Amount {
 internal fn fault_in_odds(odds: [F64]) -> Reason? {
   claim (result is none) == can_roll(odds)
 
-  if find_bad_weight(odds) is some(option) { return :bad_weight(option) }
+  if fault_in_weights(odds) is some(reason) { return reason }
   if odds.any(x => x > 0.0) { none } else { :nothing_possible }
 }
 
@@ -75,9 +75,12 @@ internal fn fault_in_observation(odds: [F64], outcome: Int) -> Reason? {
     result == Reason.impossible_outcome(outcome)
   }
 
-  if find_bad_weight(odds) is some(option) { return :bad_weight(option) }
+  if fault_in_weights(odds) is some(reason) { return reason }
   weight = odds.get(outcome) else return :unknown_outcome(outcome)
   if weight == 0.0 { :impossible_outcome(outcome) } else { none }
 }
 
-fn find_bad_weight(odds: [F64]) -> Int? { odds.find_where(x => not x.is_finite() or x < 0.0) }
+// Names the first weight that's negative or isn't finite, if there is one.
+internal fn fault_in_weights(odds: [F64]) -> Reason? {
+  :bad_weight(try odds.find_where(x => not x.is_finite() or x < 0.0))
+}

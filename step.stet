@@ -18,10 +18,7 @@ pub fn Step.named(event: Str, options: [(Text, F64)], outcome: Str) -> Step {
     == (can_roll_named(event, options) and named_odds(options).weight(outcome) > 0)
 
   var listed = names_of(event, options)
-  position = listed.options.find(outcome) else options.size
-
-  // An outcome that isn't an option gets a name and no weight, so that its refusal can print it.
-  if position == options.size { listed.options.push(outcome) }
+  position = listed.place_outcome(outcome)
   Step { odds: weights_of(options), outcome: position, names: listed }
 }
 
@@ -40,12 +37,8 @@ internal fn Step.with_names(self, odds: [F64]) -> NamedOdds {
 }
 
 fn Step.fault(self) -> Reason? {
-  in_weights = fault_in_observation(@odds, @outcome)
-  listed = @names else return in_weights
-
-  // This is how `Step.named` lists an outcome that isn't an option.
-  is_stray = @outcome == @odds.size == listed.options.size - 1
-  listed.fault(@odds.size, in_weights, if is_stray { @outcome } else { none })
+  listed = @names else return fault_in_observation(@odds, @outcome)
+  listed.fault_in_step(@odds, @outcome)
 }
 
 // Whether a step's weights are finite and not negative, its outcome's is above zero, and any names
