@@ -1,6 +1,29 @@
 // A history: the rolls that a replay has made, or that a report has kept.
 part of sameluck
 
+// What a named roll gave.
+pub data NamedOutcome { event: Text, outcome: Text }
+
+// A list of names may end at its last named roll, so that a history with no names takes no room.
+fn name_at(names: [NamedOutcome?], at: Int) -> read NamedOutcome? { try names.get(at) }
+
+fn event_at(names: [NamedOutcome?], at: Int) -> Str? { (try name_at(names, at)).event }
+
+fn outcome_at(names: [NamedOutcome?], at: Int) -> Str? { (try name_at(names, at)).outcome }
+
+// The same three for claims, whose lists have no limit to their size.
+pub spec fn name_in(names: [NamedOutcome?], at: Int) -> NamedOutcome? {
+  if 0 <= at < names.size { names[at] } else { none }
+}
+
+pub spec fn event_in(names: [NamedOutcome?], at: Int) -> Str? {
+  if name_in(names, at) is some(name) { name.event } else { none }
+}
+
+pub spec fn outcome_in(names: [NamedOutcome?], at: Int) -> Str? {
+  if name_in(names, at) is some(name) { name.outcome } else { none }
+}
+
 // What might have happened. `outcomes`, `departure` and `names` are as in a `Replay`, and `names`
 // ends at the last named roll.
 pub data History<Ending: Owned> {
@@ -26,29 +49,49 @@ pub fn History.outcome_name(self, at: Int) -> Str? {
 
 // Its outcomes and names, as a report keeps them: with no room for rolls that were taken back.
 fn Replay.into_history(take self) -> (List<Int>, List<NamedOutcome?>) {
-  var outcomes = @outcomes, named = names.trimmed(@names)
+  var outcomes = @outcomes, names = trimmed(@names)
   if @has_taken_back {
     outcomes.shrink_to_fit()
-    named.shrink_to_fit()
+    names.shrink_to_fit()
   }
 
-  (outcomes, named)
+  (outcomes, names)
+}
+
+// Drops the nones that follow the last named roll.
+internal fn trimmed(take names: List<NamedOutcome?>) -> List<NamedOutcome?> {
+  claim result == (old names)[..named_size(old names)]
+  claim every at: Int { name_in(result, at) == name_in(old names, at) }
+
+  last_named = names.find_last_where(name => name is not none) else return []
+  names.truncate(last_named + 1)
+  names
+}
+
+// How many rolls there are as far as the last named one.
+pub spec fn named_size(names: [NamedOutcome?]) -> Int {
+  claim 0 <= result <= names.size
+  claim result == 0 or names[result - 1] is not none
+  claim every at in result..names.size { names[at] is none }
+
+  last = names.last() else return 0
+  if last is none { named_size(names[..names.size - 1]) } else { names.size }
 }
 
 // The event of each roll in a history.
-pub spec fn roll_events(outcomes: [Int], named: [NamedOutcome?]) -> [Str?] {
-  range_list(0, outcomes.size).map(at => event_in(named, at))
+pub spec fn roll_events(outcomes: [Int], names: [NamedOutcome?]) -> [Str?] {
+  range_list(0, outcomes.size).map(at => event_in(names, at))
 }
 
 proof fn one_more_roll(
   outcomes: [Int],
-  named: [NamedOutcome?],
+  names: [NamedOutcome?],
   next_outcomes: [Int],
-  next_named: [NamedOutcome?],
+  next_names: [NamedOutcome?],
 ) {
   require next_outcomes.size == outcomes.size + 1
-  require every at in 0..outcomes.size { event_in(next_named, at) == event_in(named, at) }
+  require every at in 0..outcomes.size { event_in(next_names, at) == event_in(names, at) }
 
-  claim roll_events(next_outcomes, next_named)
-    == roll_events(outcomes, named) + [event_in(next_named, outcomes.size)]
+  claim roll_events(next_outcomes, next_names)
+    == roll_events(outcomes, names) + [event_in(next_names, outcomes.size)]
 }

@@ -4,7 +4,7 @@ import siphash
 
 import ./amount { Amount, exact, is_product_less }
 import ./luck { exponential, is_sooner }
-import ./names { are_distinct }
+import ./naming { are_distinct }
 import ./odds { can_roll, exact_weight, has_only_weights, is_possible, weight_of }
 
 // Odds with a name for each option. An option that has a name and no weight has a weight of zero.

@@ -5,7 +5,7 @@
 pub module
 
 import ./amount { Amount, exact, largest_float }
-import ./names { NamedReason, quoted }
+import ./naming { NamedReason, quoted }
 
 // Why a step was refused. A case's Int is the option at fault. A step or a roll that has names is
 // refused as `named`, with its event's name.

@@ -113,10 +113,10 @@ pub spec fn obeys_odds(outcomes: [Int], new_odds: [List<F64>], steps: [Step]) ->
 
 // Whether each roll has its step's event and names its options as that does, and any others are
 // unnamed.
-pub spec fn follows_record(outcomes: [Int], named: [NamedOutcome?], steps: [Step]) -> Bool {
+pub spec fn follows_record(outcomes: [Int], names: [NamedOutcome?], steps: [Step]) -> Bool {
   every at, outcome in outcomes {
-    event_in(named, at) == row_event(steps, at)
-      and (at >= steps.size or outcome_in(named, at) == steps[at].option_name(outcome))
+    event_in(names, at) == row_event(steps, at)
+      and (at >= steps.size or outcome_in(names, at) == steps[at].option_name(outcome))
   }
 }
 

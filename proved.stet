@@ -1,10 +1,9 @@
 // Laws about several calls. This file is only here for its proofs, and users can't import it.
 import ./amount
 import ./named_luck { has_improved_by_name }
-import ./names { trimmed }
 import ./odds { can_roll, has_improved }
 import ./sameluck {
-  Draws, NamedOutcome, Record, Refusal, Replay, Report, Step, can_roll_named, named_odds,
+  Draws, NamedOutcome, Record, Refusal, Replay, Report, Step, can_roll_named, named_odds, trimmed,
 }
 
 // Unchanged odds are never refused, and reproduce the record exactly, whatever luck is drawn. Each

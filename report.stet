@@ -49,11 +49,11 @@ pub fn Record.what_if<Ending: Owned + Equal, E>(
   for draw in 0..draws {
     var replay = @replay(draw, seed)
     ending = policy(edit replay)
-    (outcomes, named) = replay.into_history()
+    (outcomes, names) = replay.into_history()
 
     // The replay's own departure wouldn't do, since a policy can swap in another record's replay.
-    departure = @departure_of(outcomes, named)
-    histories.push(History { outcomes, departure, ending, names: named })
+    departure = @departure_of(outcomes, names)
+    histories.push(History { outcomes, departure, ending, names })
   }
 
   changed_count = histories.count(history => history.ending != actual_ending)

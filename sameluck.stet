@@ -25,9 +25,7 @@ import splitmix
 import ./events { find_nth, rank }
 import ./luck { fits_int }
 import ./named_luck { has_improved_by_name }
-import ./names {
-  event_at, event_in, name_at, name_in, names_of, outcome_at, outcome_in, weights_of,
-}
+import ./naming { names_of, weights_of }
 import ./odds {
   can_roll, fault_in_observation, fault_in_odds, has_improved, has_only_weights, is_possible,
 }
@@ -35,10 +33,9 @@ import ./sequence { Rewinder, advanced, first_number, nth_number, stream }
 
 // Types from other modules that this one's calls and claims mention.
 pub type NamedOdds = named_luck.NamedOdds
-pub type Names = names.Names
-pub type NamedOutcome = names.NamedOutcome
+pub type Names = naming.Names
 pub type Reason = odds.Reason
-pub type NamedReason = names.NamedReason
+pub type NamedReason = naming.NamedReason
 
 // Says which step was refused, counting from 0, and why.
 pub data Refusal { step: Int, reason: Reason }

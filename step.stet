@@ -61,7 +61,7 @@ pub spec fn named_odds(options: [(Text, F64)]) -> NamedOdds {
 pub spec fn can_roll_named(event: Str, options: [(Text, F64)]) -> Bool {
   not event.is_empty()
     and (every option in options { not option.0.is_empty() })
-    and names.are_distinct(named_odds(options).options)
+    and naming.are_distinct(named_odds(options).options)
     and can_roll(named_odds(options).odds)
 }
 

@@ -121,9 +121,9 @@ pub spec fn counts_steps<Ending: Owned>(
 type Fate = same | different | never_met
 
 // How the recorded step at `at` fared in a history.
-spec fn fate(outcomes: [Int], named: [NamedOutcome?], steps: [Step], at: Int) -> Fate {
-  roll = meeting(roll_events(outcomes, named), steps, at) else return :never_met
-  if repeats_step(outcomes, named, roll, steps[at]) { :same } else { :different }
+spec fn fate(outcomes: [Int], names: [NamedOutcome?], steps: [Step], at: Int) -> Fate {
+  roll = meeting(roll_events(outcomes, names), steps, at) else return :never_met
+  if repeats_step(outcomes, names, roll, steps[at]) { :same } else { :different }
 }
 
 spec fn StepCounts.adds_to(self, before: StepCounts, fared: Fate) -> Bool {
@@ -166,10 +166,10 @@ fn Record.unknown_events(self, histories: [Rolls]) -> List<Text> {
 
       invariant unknown.keys() == first_appearances(so_far)
 
-      if name is some(named) and @index.find(named.event, 0) is none {
-        prove earlier + unknown_in(rolls.names[..at + 1], @steps) == so_far + [named.event]
-        proof one_more_appearance(so_far, named.event)
-        unknown.add(named.event)
+      if name is some(roll) and @index.find(roll.event, 0) is none {
+        prove earlier + unknown_in(rolls.names[..at + 1], @steps) == so_far + [roll.event]
+        proof one_more_appearance(so_far, roll.event)
+        unknown.add(roll.event)
       }
     }
   }
@@ -194,9 +194,9 @@ spec fn all_unknown_in(histories: [Rolls], steps: [Step]) -> [Text] {
 }
 
 // The events of a history's named rolls, without those that any step has.
-spec fn unknown_in(named: [NamedOutcome?], steps: [Step]) -> [Text] {
-  last = named.last() else return []
-  earlier = unknown_in(named[..named.size - 1], steps)
+spec fn unknown_in(names: [NamedOutcome?], steps: [Step]) -> [Text] {
+  last = names.last() else return []
+  earlier = unknown_in(names[..names.size - 1], steps)
   roll = last else return earlier
   if any step in steps { step.event() == roll.event } { earlier } else { earlier + [roll.event] }
 }

@@ -134,46 +134,3 @@ internal fn Names.fault_in_step(self, odds: [F64], outcome: Int) -> Reason? {
   offered.fault(odds.size, fault_in_weights(odds))
     else :named(@event, :unknown_outcome(@options[outcome]))
 }
-
-// What a named roll gave.
-pub data NamedOutcome { event: Text, outcome: Text }
-
-// A list of names may end at its last named roll, so that a history with no names takes no room.
-internal fn name_at(names: [NamedOutcome?], at: Int) -> read NamedOutcome? { try names.get(at) }
-
-internal fn event_at(names: [NamedOutcome?], at: Int) -> Str? { (try name_at(names, at)).event }
-
-internal fn outcome_at(names: [NamedOutcome?], at: Int) -> Str? { (try name_at(names, at)).outcome }
-
-// The same three for claims, whose lists have no limit to their size.
-pub spec fn name_in(names: [NamedOutcome?], at: Int) -> NamedOutcome? {
-  if 0 <= at < names.size { names[at] } else { none }
-}
-
-pub spec fn event_in(names: [NamedOutcome?], at: Int) -> Str? {
-  if name_in(names, at) is some(name) { name.event } else { none }
-}
-
-pub spec fn outcome_in(names: [NamedOutcome?], at: Int) -> Str? {
-  if name_in(names, at) is some(name) { name.outcome } else { none }
-}
-
-// Drops the nones that follow the last named roll.
-internal fn trimmed(take names: List<NamedOutcome?>) -> List<NamedOutcome?> {
-  claim result == (old names)[..named_size(old names)]
-  claim every at: Int { name_in(result, at) == name_in(old names, at) }
-
-  last_named = names.find_last_where(name => name is not none) else return []
-  names.truncate(last_named + 1)
-  names
-}
-
-// How many rolls there are as far as the last named one.
-pub spec fn named_size(names: [NamedOutcome?]) -> Int {
-  claim 0 <= result <= names.size
-  claim result == 0 or names[result - 1] is not none
-  claim every at in result..names.size { names[at] is none }
-
-  last = names.last() else return 0
-  if last is none { named_size(names[..names.size - 1]) } else { names.size }
-}
