@@ -7,7 +7,8 @@ part of sameluck
 pub fn Replay.departure(self) -> Int? {
   claim is_first_departure(result, @outcomes, @names, @record.steps)
 
-  if @matched == @outcomes.size == @record.steps.size { none } else { @matched }
+  matched = @bookkeeper.matched
+  if matched == @outcomes.size == @record.steps.size { none } else { matched }
 }
 
 fn Record.departure_of(self, outcomes: [Int], names: [NamedOutcome?]) -> Int? {

@@ -1,10 +1,17 @@
-// A history: the rolls that a replay has made, or that a report has kept.
+// A history: the rolls that a replay has made, or that a report has kept. Both hold it as two
+// lists. `outcomes` has an item for each roll. `names` has an item for each roll as far as the last
+// named one, and any roll past its end is unnamed, so a history with no names takes no room for
+// them.
+//
+// A report's `names` stops there, so that equal histories are `==`. A replay's may go on in nones,
+// which read as unnamed rolls too: taking a named roll back leaves those that came before it.
+// Otherwise each named roll that's tried after a long run of unnamed ones would have to fill that
+// run in again.
 part of sameluck
 
 // What a named roll gave.
 pub data NamedOutcome { event: Text, outcome: Text }
 
-// A list of names may end at its last named roll, so that a history with no names takes no room.
 fn name_at(names: [NamedOutcome?], at: Int) -> read NamedOutcome? { try names.get(at) }
 
 fn event_at(names: [NamedOutcome?], at: Int) -> Str? { (try name_at(names, at)).event }
@@ -24,8 +31,8 @@ pub spec fn outcome_in(names: [NamedOutcome?], at: Int) -> Str? {
   if name_in(names, at) is some(name) { name.outcome } else { none }
 }
 
-// What might have happened. `outcomes`, `departure` and `names` are as in a `Replay`, and `names`
-// ends at the last named roll.
+// What might have happened. `outcomes`, `departure` and `names` are as in a `Replay`, but `names`
+// never ends in a none.
 pub data History<Ending: Owned> {
   outcomes: List<Int>,
   departure: Int?,
@@ -47,10 +54,58 @@ pub fn History.outcome_name(self, at: Int) -> Str? {
   outcome_at(@names, at)
 }
 
-// Its outcomes and names, as a report keeps them: with no room for rolls that were taken back.
-fn Replay.into_history(take self) -> (List<Int>, List<NamedOutcome?>) {
-  var outcomes = @outcomes, names = trimmed(@names)
-  if @has_taken_back {
+// Makes every change to a replay's two lists, and keeps what's known about them up to date. They're
+// passed in because users read them as the replay's own fields.
+type Bookkeeper {
+  matched: Size = 0,  // How many rolls came before any departure.
+
+  // Whether a roll was ever taken back, so that the lists may have room for far more than they
+  // hold.
+  has_spare_room: Bool = false,
+}
+
+// Adds any roll's outcome, which is all that an unnamed roll needs. As a call, or if it could store
+// the name too, it would slow every unnamed roll.
+inline fn Bookkeeper.push(
+  edit self,
+  edit outcomes: List<Int>,
+  record: Record,
+  outcome: Int,
+  name: read NamedOutcome?,
+) {
+  if @matched == outcomes.size and record.has_at(@matched, outcome, name) { @matched += 1 }
+  outcomes.push(outcome)
+}
+
+fn Bookkeeper.push_named(
+  edit self,
+  edit outcomes: List<Int>,
+  edit names: List<NamedOutcome?>,
+  record: Record,
+  outcome: Int,
+  take name: NamedOutcome,
+) {
+  names.grow_to(outcomes.size, none)
+  @push(edit outcomes, record, outcome, name)
+  names.push(name)
+}
+
+fn Bookkeeper.pop(edit self, edit outcomes: List<Int>, edit names: List<NamedOutcome?>) {
+  _ = outcomes.pop()
+  names.truncate(outcomes.size)
+  @matched = min(@matched, outcomes.size)
+  @has_spare_room = true
+}
+
+// Returns the lists as a report keeps them. Freeing their spare room takes time, so that's skipped
+// if they only ever grew.
+fn Bookkeeper.finish(
+  self,
+  take outcomes: List<Int>,
+  take names: List<NamedOutcome?>,
+) -> (List<Int>, List<NamedOutcome?>) {
+  names = trimmed(names)
+  if @has_spare_room {
     outcomes.shrink_to_fit()
     names.shrink_to_fit()
   }

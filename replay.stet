@@ -11,8 +11,7 @@ pub type Replay {
   pub readonly outcomes: List<Int>,
   pub readonly names: List<NamedOutcome?>,  // Their names, at least to the last named roll.
 
-  matched: Size,  // How many rolls came before any departure.
-  has_taken_back: Bool,
+  bookkeeper: Bookkeeper,
   counts: events.Counts,
   step_seeds: random.Rng,  // For the unnamed rolls.
   rewinder: Rewinder,      // Winds `step_seeds` back.
@@ -28,7 +27,7 @@ pub type Replay {
   claim identical(@step_seeds, advanced(stream(@seed, @draw), @counts.of(none)))
   claim identical(@rewinder.start, stream(@seed, @draw))
   claim @names_seed == nth_number(stream(@seed, @draw), 0)
-  claim is_shared_start(@matched, @outcomes, @names, @record.steps)
+  claim is_shared_start(@bookkeeper.matched, @outcomes, @names, @record.steps)
 
 // Starts an alternative history. Each of a seed's 2^62 draws is an independent guess at the hidden
 // luck, and the same two numbers always give the same luck, whatever odds are rolled with it. Other
@@ -44,8 +43,7 @@ pub fn Record.replay(self, draw: Int, seed: Int = 0) -> Replay {
     record: self,
     outcomes: [],
     names: [],
-    matched: 0,
-    has_taken_back: false,
+    bookkeeper: Bookkeeper {},
     counts: events.Counts(),
     step_seeds,
     rewinder: Rewinder(step_seeds),
@@ -84,8 +82,7 @@ pub fn Replay.roll(edit self, odds: [F64]) -> Int fails Refusal {
     luck.unrecorded_step(odds, seed)
   }
 
-  if @matched == @outcomes.size and @record.has_at(@matched, outcome, none) { @matched += 1 }
-  @outcomes.push(outcome)
+  @bookkeeper.push(edit @outcomes, @record, outcome, none)
   proof one_more_roll(old @outcomes, old @names, @outcomes, @names)
   outcome
 }
@@ -164,10 +161,7 @@ fn Replay.roll_listed(edit self, listed: Names, odds: [F64]) -> Int fails Refusa
   }
 
   name = NamedOutcome { event: listed.event, outcome: listed.options[outcome] }
-  if @matched == @outcomes.size and @record.has_at(@matched, outcome, name) { @matched += 1 }
-  @names.grow_to(@outcomes.size, none)
-  @names.push(name)
-  @outcomes.push(outcome)
+  @bookkeeper.push_named(edit @outcomes, edit @names, @record, outcome, name)
   proof one_more_roll(old @outcomes, old @names, @outcomes, @names)
   outcome
 }
@@ -189,18 +183,12 @@ pub fn Replay.take_back(edit self) -> Bool {
 
   claim identical(@record.steps, (old self).record.steps) and @has_luck(old @draw, old @seed)
 
-  if @outcomes.pop() is none { return false }
+  if @outcomes.is_empty() { return false }
 
-  at = @outcomes.size
-  event = event_at(@names, at)
+  event = event_at(@names, @outcomes.size - 1)
   nth = @counts.take_back(event)
   if event is none { @step_seeds = @rewinder.after(nth) }
-  @matched = min(@matched, at)
-  @has_taken_back = true
-
-  // Any nones before it stay. Otherwise each named roll that's tried after a long run of unnamed
-  // ones would have to fill that run in again.
-  @names.truncate(at)
+  @bookkeeper.pop(edit @outcomes, edit @names)
   proof one_more_roll(@outcomes, @names, old @outcomes, old @names)
   true
 }
@@ -217,6 +205,11 @@ pub fn Replay.outcome_name(self, at: Int) -> Str? {
   claim result == outcome_in(@names, at)
 
   outcome_at(@names, at)
+}
+
+// Its outcomes and names, as a report keeps them.
+fn Replay.into_history(take self) -> (List<Int>, List<NamedOutcome?>) {
+  @bookkeeper.finish(@outcomes, @names)
 }
 
 // Whether it was started with this draw and seed.
