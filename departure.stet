@@ -31,11 +31,11 @@ fn Record.has_at(self, at: Int, outcome: Int, name: read NamedOutcome?) -> Bool 
 // Whether the roll at `at` has this step's event and outcome. Named outcomes go by their names.
 pub spec fn repeats_step(outcomes: [Int], names: [NamedOutcome?], at: Int, step: Step) -> Bool {
   0 <= at < outcomes.size
-    and event_in(names, at) == step.event()
+    and event_at_spec(names, at) == step.event()
     and if step.names is none {
       outcomes[at] == step.outcome
     } else {
-      outcome_in(names, at) == step.outcome_name()
+      outcome_at_spec(names, at) == step.outcome_name()
     }
 }
 

@@ -7,8 +7,9 @@ fn seed_for(event: Str, nth: Int, names_seed: u64) -> u64 {
   named_luck.number_for(event, names_seed) +% u64.wrap(nth)
 }
 
-spec fn named_seed(event: Str, nth: Int, draw: Int, seed: Int) -> u64 {
-  named_luck.number_for(event, nth_number(stream(seed, draw), 0)) +% u64.wrap(nth)
+// Its twin for claims (proof_limits.stet), which works `names_seed` out from the draw and the seed.
+spec fn seed_for_spec(event: Str, nth: Int, draw: Int, seed: Int) -> u64 {
+  named_luck.number_for(event, nth_number(stream_spec(seed, draw), 0)) +% u64.wrap(nth)
 }
 
 // Whether `outcome` is what these odds give in a draw's nth unnamed roll. Nothing that was rolled
@@ -21,7 +22,7 @@ pub spec fn is_fated(
   draw: Int,
   seed: Int,
 ) -> Bool {
-  step_seed = nth_number(stream(seed, draw), nth)
+  step_seed = nth_number(stream_spec(seed, draw), nth)
   step = nth_step(steps, none, nth) else return luck.wins_race(outcome, odds, [], none, step_seed)
   luck.wins_race(outcome, odds, step.odds, step.outcome, step_seed)
 }
@@ -36,7 +37,7 @@ pub spec fn is_fated_by_name(
   draw: Int,
   seed: Int,
 ) -> Bool {
-  step_seed = named_seed(event, nth, draw, seed)
+  step_seed = seed_for_spec(event, nth, draw, seed)
   if nth_step(steps, event, nth) is some(step) {
     named_luck.wins_race(
       outcome,
@@ -69,7 +70,7 @@ pub proof fn fated_outcomes_agree(
   claim one == other or has_improved(other, one, one_odds, other_odds)
 
   // Both outcomes won a race over the same distances.
-  step_seed = nth_number(stream(seed, draw), at)
+  step_seed = nth_number(stream_spec(seed, draw), at)
   if nth_step(steps, none, at) is some(step) {
     luck.winners_agree(one, one_odds, other, other_odds, step.odds, step.outcome, step_seed)
   } else {
@@ -89,13 +90,13 @@ pub proof fn fated_names_agree(
   draw: Int,
   seed: Int,
 ) {
-  require event.size <= Size.max_items(), fits_int(nth), fits_int(draw), fits_int(seed)
+  require fits_size(event.size), fits_int(nth), fits_int(draw), fits_int(seed)
   require is_fated_by_name(one, one_odds, steps, event, nth, draw, seed)
   require is_fated_by_name(other, other_odds, steps, event, nth, draw, seed)
 
   claim one == other or has_improved_by_name(other, one, one_odds, other_odds)
 
-  step_seed = named_seed(event, nth, draw, seed)
+  step_seed = seed_for_spec(event, nth, draw, seed)
   if nth_step(steps, event, nth) is some(step) {
     recorded = step.with_names(step.odds)
     named_luck.winners_agree(

@@ -12,25 +12,6 @@ part of sameluck
 // What a named roll gave.
 pub data NamedOutcome { event: Text, outcome: Text }
 
-fn name_at(names: [NamedOutcome?], at: Int) -> read NamedOutcome? { try names.get(at) }
-
-fn event_at(names: [NamedOutcome?], at: Int) -> Str? { (try name_at(names, at)).event }
-
-fn outcome_at(names: [NamedOutcome?], at: Int) -> Str? { (try name_at(names, at)).outcome }
-
-// The same three for claims, whose lists have no limit to their size.
-pub spec fn name_in(names: [NamedOutcome?], at: Int) -> NamedOutcome? {
-  if 0 <= at < names.size { names[at] } else { none }
-}
-
-pub spec fn event_in(names: [NamedOutcome?], at: Int) -> Str? {
-  if name_in(names, at) is some(name) { name.event } else { none }
-}
-
-pub spec fn outcome_in(names: [NamedOutcome?], at: Int) -> Str? {
-  if name_in(names, at) is some(name) { name.outcome } else { none }
-}
-
 // What might have happened. `outcomes`, `departure` and `names` are as in a `Replay`, but `names`
 // never ends in a none.
 pub data History<Ending: Owned> {
@@ -42,14 +23,14 @@ pub data History<Ending: Owned> {
 
 // The event of the roll at this position, or none if it's unnamed or there's no such roll.
 pub fn History.event(self, at: Int) -> Str? {
-  claim result == event_in(@names, at)
+  claim result == event_at_spec(@names, at)
 
   event_at(@names, at)
 }
 
 // The name of that roll's outcome, or none likewise.
 pub fn History.outcome_name(self, at: Int) -> Str? {
-  claim result == outcome_in(@names, at)
+  claim result == outcome_at_spec(@names, at)
 
   outcome_at(@names, at)
 }
@@ -116,11 +97,31 @@ fn Bookkeeper.finish(
 // Drops the nones that follow the last named roll.
 internal fn trimmed(take names: List<NamedOutcome?>) -> List<NamedOutcome?> {
   claim result == (old names)[..named_size(old names)]
-  claim every at: Int { name_in(result, at) == name_in(old names, at) }
+  claim every at: Int { name_at_spec(result, at) == name_at_spec(old names, at) }
 
   last_named = names.find_last_where(name => name is not none) else return []
   names.truncate(last_named + 1)
   names
+}
+
+// These three read a list of names, and give none for an unnamed roll or no roll at all.
+fn name_at(names: [NamedOutcome?], at: Int) -> read NamedOutcome? { try names.get(at) }
+
+fn event_at(names: [NamedOutcome?], at: Int) -> Str? { (try name_at(names, at)).event }
+
+fn outcome_at(names: [NamedOutcome?], at: Int) -> Str? { (try name_at(names, at)).outcome }
+
+// The twins of those three for claims (proof_limits.stet).
+pub spec fn name_at_spec(names: [NamedOutcome?], at: Int) -> NamedOutcome? {
+  if 0 <= at < names.size { names[at] } else { none }
+}
+
+pub spec fn event_at_spec(names: [NamedOutcome?], at: Int) -> Str? {
+  if name_at_spec(names, at) is some(name) { name.event } else { none }
+}
+
+pub spec fn outcome_at_spec(names: [NamedOutcome?], at: Int) -> Str? {
+  if name_at_spec(names, at) is some(name) { name.outcome } else { none }
 }
 
 // How many rolls there are as far as the last named one.
@@ -135,7 +136,7 @@ pub spec fn named_size(names: [NamedOutcome?]) -> Int {
 
 // The event of each roll in a history.
 pub spec fn roll_events(outcomes: [Int], names: [NamedOutcome?]) -> [Str?] {
-  range_list(0, outcomes.size).map(at => event_in(names, at))
+  range_list(0, outcomes.size).map(at => event_at_spec(names, at))
 }
 
 proof fn one_more_roll(
@@ -145,8 +146,8 @@ proof fn one_more_roll(
   next_names: [NamedOutcome?],
 ) {
   require next_outcomes.size == outcomes.size + 1
-  require every at in 0..outcomes.size { event_in(next_names, at) == event_in(names, at) }
+  require every at in 0..outcomes.size { event_at_spec(next_names, at) == event_at_spec(names, at) }
 
   claim roll_events(next_outcomes, next_names)
-    == roll_events(outcomes, names) + [event_in(next_names, outcomes.size)]
+    == roll_events(outcomes, names) + [event_at_spec(next_names, outcomes.size)]
 }

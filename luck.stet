@@ -8,6 +8,7 @@ import random
 
 import ./amount { Amount, exact, is_product_less }
 import ./odds { can_roll, exact_weight, has_improved, has_only_weights, is_possible, weight_of }
+import ./proof_limits { fits_int, fits_size }
 import ./sequence { advanced, nth_number }
 
 // Returns what a step that was observed would have given under other odds. The seed decides its
@@ -140,16 +141,11 @@ spec fn distance_of(option: Int, recorded: [F64], observed: Int?, seed: u64) -> 
   winner = observed else return exact(nth_exponential(seed, option))
   if option == winner { return exact_weight(recorded, option) }
 
-  // No real list is this long, but a user's release asks about any list and any position that a
-  // proof can name.
-  if recorded.size > Size.max_items() or not fits_int(option) { return 0 }
+  if not fits_size(recorded.size) or not fits_int(option) { return 0 }
   own = nth_exponential(seed, if option < winner { option + 1 } else { option })
   to_go = Amount.sum_of(recorded).times(own / nth_exponential(seed, 0))
   weight_of(recorded, option).plus(to_go).units()
 }
-
-// Whether a proof's number, which has no limit, can be passed to ordinary code.
-pub spec fn fits_int(n: Int) -> Bool { Int.min_value() <= n <= Int.max_value() }
 
 spec fn nth_exponential(seed: u64, n: Int) -> F64 { exponential(nth_number(random.new(seed), n)) }
 
@@ -165,7 +161,7 @@ pub spec fn wins_race(
   is_possible(odds, outcome) and every rival in 0..odds.size {
     own = distance_of(outcome, recorded, observed, seed) * exact_weight(odds, rival)
     rivals = distance_of(rival, recorded, observed, seed) * exact_weight(odds, outcome)
-    if is_possible(odds, rival) and goes_first(rival, outcome, observed) {
+    if is_possible(odds, rival) and goes_first_spec(rival, outcome, observed) {
       own < rivals
     } else {
       own <= rivals
@@ -211,7 +207,8 @@ pub proof fn overtaking_takes_speed(a: Int, b: Int, before: (Int, Int), after: (
   claim after.1 * before.0 > before.1 * after.0
 }
 
-spec fn goes_first(a: Int, b: Int, favorite: Int?) -> Bool {
+// Whether a wins a tie with b. Its twin in the code is just the order of the loop in `winner`.
+spec fn goes_first_spec(a: Int, b: Int, favorite: Int?) -> Bool {
   favorite != b and (favorite == a or a < b)
 }
 

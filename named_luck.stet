@@ -6,6 +6,7 @@ import ./amount { Amount, exact, is_product_less }
 import ./luck { exponential, is_sooner }
 import ./naming { are_distinct }
 import ./odds { can_roll, exact_weight, has_only_weights, is_possible, weight_of }
+import ./proof_limits { fits_size }
 
 // Odds with a name for each option. An option that has a name and no weight has a weight of zero.
 pub data NamedOdds { options: [Text], odds: [F64] }
@@ -135,6 +136,11 @@ fn winner(distances: [Amount], rolled: NamedOdds, favorite: Str?) -> Int {
 // Whether a wins a tie with b.
 fn goes_first(a: Str, b: Str, favorite: Str?) -> Bool { favorite != b and (favorite == a or a < b) }
 
+// Its twin for claims (proof_limits.stet).
+spec fn goes_first_spec(a: Str, b: Str, favorite: Str?) -> Bool {
+  favorite != b and (favorite == a or a < b)
+}
+
 fn exponential_for(option: Str, seed: u64) -> F64 { exponential(number_for(option, seed)) }
 
 // Gives each name and seed a random number of its own. Nothing here is secret, so the key is fixed.
@@ -151,8 +157,7 @@ spec fn distance_of(option: Str, recorded: NamedOdds, observed: Str?, seed: u64)
   claim result >= recorded.weight(option) or observed is none
   claim result >= 0
 
-  // No real name is this long, but a user's release asks about any text that a proof can name.
-  if max(option.size, (observed else "").size) > Size.max_items() { return recorded.weight(option) }
+  if not fits_size(max(option.size, (observed else "").size)) { return recorded.weight(option) }
 
   own = exponential_for(option, seed)
   winner = observed else return exact(own)
@@ -172,7 +177,7 @@ pub spec fn wins_race(
   rolled.weight(outcome) > 0 and every rival in rolled.options {
     own = distance_of(outcome, recorded, observed, seed) * rolled.weight(rival)
     rivals = distance_of(rival, recorded, observed, seed) * rolled.weight(outcome)
-    if rolled.weight(rival) > 0 and wins_tie(rival, outcome, observed) {
+    if rolled.weight(rival) > 0 and goes_first_spec(rival, outcome, observed) {
       own < rivals
     } else {
       own <= rivals
@@ -207,17 +212,12 @@ pub proof fn winners_agree(
   }
 }
 
-// `goes_first` for claims, whose names have no limit to their size.
-spec fn wins_tie(a: Str, b: Str, favorite: Str?) -> Bool {
-  favorite != b and (favorite == a or a < b)
-}
-
 // Whether a and b are both possible, and a finishes sooner than b or wins a tie with it.
 spec fn beats(distances: [Amount], rolled: NamedOdds, favorite: Str?, a: Int, b: Int) -> Bool {
   is_possible(rolled.odds, a)
     and is_possible(rolled.odds, b)
     and max(a, b) < min(rolled.options.size, distances.size)
-    and if wins_tie(rolled.options[a], rolled.options[b], favorite) {
+    and if goes_first_spec(rolled.options[a], rolled.options[b], favorite) {
       not is_sooner(distances, rolled.odds, b, a)
     } else {
       is_sooner(distances, rolled.odds, a, b)

@@ -115,8 +115,8 @@ pub spec fn obeys_odds(outcomes: [Int], new_odds: [List<F64>], steps: [Step]) ->
 // unnamed.
 pub spec fn follows_record(outcomes: [Int], names: [NamedOutcome?], steps: [Step]) -> Bool {
   every at, outcome in outcomes {
-    event_in(names, at) == row_event(steps, at)
-      and (at >= steps.size or outcome_in(names, at) == steps[at].option_name(outcome))
+    event_at_spec(names, at) == row_event(steps, at)
+      and (at >= steps.size or outcome_at_spec(names, at) == steps[at].option_name(outcome))
   }
 }
 
@@ -194,7 +194,7 @@ proof fn rows_count_steps(steps: [Step], at: Int, event: Str?) {
 
 // With a step's own list of options, going by name and going by position are the same.
 proof fn names_keep_positions(step: Step, outcome: Int, odds: [F64]) {
-  require step.could_happen(), fits_int(outcome), odds.size <= Size.max_items()
+  require step.could_happen(), fits_int(outcome), fits_size(odds.size)
 
   claim if step.option_name(outcome) is some(name)
       and step.allows_by_name(name, step.with_names(odds)) {

@@ -24,9 +24,9 @@ pub type Replay {
 
   // Whatever has been rolled, each unnamed roll that's left has used exactly one of this draw's
   // numbers.
-  claim identical(@step_seeds, advanced(stream(@seed, @draw), @counts.of(none)))
-  claim identical(@rewinder.start, stream(@seed, @draw))
-  claim @names_seed == nth_number(stream(@seed, @draw), 0)
+  claim identical(@step_seeds, advanced(stream_spec(@seed, @draw), @counts.of(none)))
+  claim identical(@rewinder.start, stream_spec(@seed, @draw))
+  claim @names_seed == nth_number(stream_spec(@seed, @draw), 0)
   claim is_shared_start(@bookkeeper.matched, @outcomes, @names, @record.steps)
 
 // Starts an alternative history. Each of a seed's 2^62 draws is an independent guess at the hidden
@@ -36,9 +36,7 @@ pub fn Record.replay(self, draw: Int, seed: Int = 0) -> Replay {
   claim identical(result.record.steps, @steps) and result.outcomes.is_empty()
   claim result.has_luck(draw, seed)
 
-  // The seed is scrambled, since a stream's index only adds a multiple of the golden ratio to it.
-  // Seeds that differ by such a multiple would otherwise have the same draws under other numbers.
-  step_seeds = random.stream(splitmix.mix(u64.wrap(seed)), draw)
+  step_seeds = stream(seed, draw)
   Replay {
     record: self,
     outcomes: [],
@@ -176,7 +174,7 @@ fn fault_in_roll(odds: [F64], listed: read Names?) -> Reason? {
 pub fn Replay.take_back(edit self) -> Bool {
   claim result == not (old @outcomes).is_empty()
   claim if result {
-    (old self).follows(self, event_in(old @names, @outcomes.size))
+    (old self).follows(self, event_at_spec(old @names, @outcomes.size))
   } else {
     identical(self, old self)
   }
@@ -195,14 +193,14 @@ pub fn Replay.take_back(edit self) -> Bool {
 
 // The event of the roll at this position, or none if it's unnamed or there's no such roll.
 pub fn Replay.event(self, at: Int) -> Str? {
-  claim result == event_in(@names, at)
+  claim result == event_at_spec(@names, at)
 
   event_at(@names, at)
 }
 
 // The name of that roll's outcome, or none likewise.
 pub fn Replay.outcome_name(self, at: Int) -> Str? {
-  claim result == outcome_in(@names, at)
+  claim result == outcome_at_spec(@names, at)
 
   outcome_at(@names, at)
 }
@@ -225,8 +223,10 @@ pub spec fn Replay.follows(self, before: Replay, event: Str?) -> Bool {
   at = before.outcomes.size
   @outcomes.size == at + 1
     and @outcomes[..at] == before.outcomes
-    and event_in(@names, at) == event
-    and (every earlier in 0..at { name_in(@names, earlier) == name_in(before.names, earlier) })
+    and event_at_spec(@names, at) == event
+    and (every earlier in 0..at {
+      name_at_spec(@names, earlier) == name_at_spec(before.names, earlier)
+    })
     and every other: Str? {
       @roll_count(other) == before.roll_count(other) + Int(other == event)
     }

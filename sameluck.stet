@@ -2,7 +2,8 @@
 // odds or decisions, holding the underlying luck fixed.
 //
 // Each subject is a part of this module. A part has its code, and then the spec functions and
-// lemmas that its claims use.
+// lemmas that its claims use. A name that ends in `_spec` is the twin of a function that runs, as
+// proof_limits.stet explains.
 
 pub module
 
@@ -20,16 +21,16 @@ must not panic
 must terminate
 
 import random
-import splitmix
 
 import ./events { find_nth, rank }
-import ./luck { fits_int }
+import ./luck
 import ./named_luck { has_improved_by_name }
 import ./naming { names_of, weights_of }
 import ./odds {
   can_roll, fault_in_observation, fault_in_odds, has_improved, has_only_weights, is_possible,
 }
-import ./sequence { Rewinder, advanced, first_number, nth_number, stream }
+import ./proof_limits { fits_int, fits_size }
+import ./sequence { Rewinder, advanced, first_number, nth_number, stream, stream_spec }
 
 // Types from other modules that this one's calls and claims mention.
 pub type NamedOdds = named_luck.NamedOdds

@@ -24,13 +24,21 @@ fn step(rng: Rng) -> (u64, Rng) {
   (number, after)
 }
 
-// The generator of one of a seed's draws. `random.stream` is inline, so each claim that named it
-// would have to prove its state valid again, which is slow.
-pub fn stream(seed: Int, index: Int) -> Rng {
+// The generator of one of a seed's draws. The seed is scrambled, since a stream's index only adds a
+// multiple of the golden ratio to it. Seeds that differ by such a multiple would otherwise have the
+// same draws under other numbers.
+pub inline fn stream(seed: Int, draw: Int) -> Rng {
+  random.stream(splitmix.mix(u64.wrap(seed)), draw)
+}
+
+// Its twin for claims. No code calls it, but unlike the other twins it isn't a `spec fn`, since
+// `random.stream` is inline, and each claim would then have to prove its state valid again, which
+// is slow.
+pub fn stream_spec(seed: Int, draw: Int) -> Rng {
   claim never panics
   claim terminates
 
-  random.stream(splitmix.mix(u64.wrap(seed)), index)
+  random.stream(splitmix.mix(u64.wrap(seed)), draw)
 }
 
 // Gives a generator as it was after any number of calls. A generator can't step backward, so this
