@@ -75,28 +75,11 @@ pub fn success_survives_better_odds(failure: F64, success: F64, better: F64, dra
   replay.roll([failure, better]) == 1
 }
 
-// Whatever two policies rolled at one step, they meet the same luck at the next.
-pub fn luck_ignores_the_policy(
-  record: Record,
-  one: [F64],
-  other: [F64],
-  next: [F64],
-  draw: Int,
-  seed: Int,
-) -> Bool {
-  claim if can_roll(one) and can_roll(other) and can_roll(next) { succeeds and result }
-
-  var first = record.replay(draw, seed), second = record.replay(draw, seed)
-  _ = first.roll(one)
-  _ = second.roll(other)
-  first.roll(next) == second.roll(next)
-}
-
 // Anything that a policy can ask of a replay, with good odds and names or bad.
-pub type Roll = unnamed(List<F64>) | named(Text, List<(Text, F64)>) | take_back
+pub type Move = unnamed(List<F64>) | named(Text, List<(Text, F64)>) | take_back
 
-// The event of each of these rolls that's neither refused nor taken back.
-spec fn kept_events(past: [Roll]) -> [Str?] {
+// The event of each roll among these moves that's neither refused nor taken back.
+spec fn kept_events(past: [Move]) -> [Str?] {
   last = past.last() else return []
   kept = kept_events(past[..past.size - 1])
   match last {
@@ -106,15 +89,15 @@ spec fn kept_events(past: [Roll]) -> [Str?] {
   }
 }
 
-spec fn count_kept(past: [Roll], event: Str?) -> Int { kept_events(past).count_of(event) }
+spec fn count_kept(past: [Move], event: Str?) -> Int { kept_events(past).count_of(event) }
 
 // Two policies meet the same luck at their nth unnamed roll, whatever each rolled, had refused or
 // took back before it. They only get different outcomes there if the second's odds improved
 // relative to the first's.
 pub fn policies_meet_the_same_luck(
   record: Record,
-  one_past: [Roll],
-  other_past: [Roll],
+  one_past: [Move],
+  other_past: [Move],
   one_odds: [F64],
   other_odds: [F64],
   draw: Int,
@@ -140,8 +123,8 @@ pub fn policies_meet_the_same_luck(
 // give the same outcome however their options are listed.
 pub fn events_meet_the_same_luck(
   record: Record,
-  one_past: [Roll],
-  other_past: [Roll],
+  one_past: [Move],
+  other_past: [Move],
   event: Str,
   one_options: [(Text, F64)],
   other_options: [(Text, F64)],
@@ -175,8 +158,8 @@ pub fn events_meet_the_same_luck(
 // Said without a word about weights: two rolls that list the same options, in any order, agree.
 pub fn order_of_options_is_ignored(
   record: Record,
-  one_past: [Roll],
-  other_past: [Roll],
+  one_past: [Move],
+  other_past: [Move],
   event: Str,
   options: [(Text, F64)],
   shuffled: [(Text, F64)],
@@ -216,7 +199,7 @@ pub fn order_of_options_is_ignored(
 
 // Whatever came before it, a roll that's taken back leaves the history and its departure as they
 // were, and rolling it again gives the same outcome.
-pub fn no_second_chance(record: Record, past: [Roll], odds: [F64], draw: Int, seed: Int) -> Bool {
+pub fn no_second_chance(record: Record, past: [Move], odds: [F64], draw: Int, seed: Int) -> Bool {
   claim if can_roll(odds) { succeeds and result }
 
   before = after_rolling(record, past, draw, seed)
@@ -231,15 +214,15 @@ pub fn no_second_chance(record: Record, past: [Roll], odds: [F64], draw: Int, se
 }
 
 // Any replay that a policy can reach.
-fn after_rolling(record: Record, past: [Roll], draw: Int, seed: Int) -> Replay {
+fn after_rolling(record: Record, past: [Move], draw: Int, seed: Int) -> Replay {
   claim identical(result.record.steps, record.steps) and result.has_luck(draw, seed)
   claim every event: Str? { result.roll_count(event) == count_kept(past, event) }
 
   var replay = record.replay(draw, seed)
-  for at, roll in past {
+  for at, move in past {
     invariant sameluck.roll_events(replay.outcomes, replay.names) == kept_events(past[..at])
 
-    match roll {
+    match move {
       :unnamed(odds) => _ = replay.roll(odds) catch _ { continue }
       :named(event, options) => _ = replay.roll_named(event, options) catch _ { continue }
       :take_back => _ = replay.take_back()
