@@ -126,7 +126,7 @@ These hold for all weights, however large or small, since odds are compared with
 
 The rules about reports are proved for any policy whose endings are Ints and whose failures are Refusals. The same code serves other types.
 
-**Your own program can rely on these,** in its claims or under `must not panic`. Its release proves them again for your types, which can take a minute the first time. [callers/promises.stet](callers/promises.stet) repeats each call's promises as a user would, with words such as `can_roll` from `local/sameluck/odds`. [callers/laws.stet](callers/laws.stet) does so for those about several calls, some of which need a lemma that it cites. Two things can't be relied on from another project, because their proofs are private:
+**Your own program can rely on these,** in its claims or under `must not panic`. Its release proves them again for your types, which can take a minute the first time. [callers/claims_each_call.stet](callers/claims_each_call.stet) repeats each call's promises as a user would, with words such as `can_roll` from `local/sameluck/odds`. [callers/claims_several_calls.stet](callers/claims_several_calls.stet) does so for those about several calls, some of which need a lemma that it cites. Two things can't be relied on from another project, because their proofs are private:
 - The three parts about fairness, below.
 - That a larger float is a larger weight, for floats that your program doesn't know in advance. So state the rule about switching with `step.allows` or `step.allows_by_name`, and not by comparing weights yourself.
 
@@ -146,6 +146,6 @@ Only that `draws` is from 1 to 2^56, where your program passes it.
 - That taking back doesn't either, on average, and doesn't slow later rolls. The tests reach a history of a million rolls.
 - That programs with no names get the answers that they got before there were names, and that programs with names get those that they got before a roll could be taken back.
 - That a refusal's reason is a fault that your input has, how its names print, and `change_rate()`.
-- That another project can release a program that uses the package. [test/importer.sh](test/importer.sh) releases the examples above and the demo, [test/relying.sh](test/relying.sh) programs that rely on the promises, [test/library.sh](test/library.sh) a library for Python, and [slow/callers.sh](slow/callers.sh) the rest of callers/. [slow/publish.sh](slow/publish.sh) checks that every claim is proved for any importer.
+- That another project can release a program that uses the package. [test/examples.sh](test/examples.sh) releases the examples above and the demo, [test/callers.sh](test/callers.sh) programs that rely on the promises, [test/python.sh](test/python.sh) a library for Python, and [slow/callers.sh](slow/callers.sh) the rest of callers/. [slow/publish.sh](slow/publish.sh) checks that every claim is proved for any importer.
 
 `stet prove --thorough` checks the proofs, and `stet test --thorough --scripts` runs the tests, with the largest cases in [test/large.stet](test/large.stet). Neither runs the two scripts in slow/, so run those too after changing a claim, a spec function or any generic code.

@@ -4,7 +4,7 @@
 // vanish, and any of those could switch an outcome that has to stay. Here they're compared exactly.
 
 // Claims compare with this in place of calling `is_finite`. If they call it and a user's program
-// does too, that program's release can't show that the package never panics (test/importer.sh).
+// does too, that program's release can't show that the package never panics (test/examples.sh).
 pub const largest_float = F64.max_value()
 
 const leading_bit = 1 << 52

@@ -1,16 +1,15 @@
 #!/bin/sh
-# Like test/importer.sh, for more programs in callers/. Together they take over a minute, so the gate
-# doesn't run this. Run it from the project's top after changing a claim or any generic code.
+# Releases the programs in callers/ that the gate has no time for, from another project. Run it from
+# the project's top. test/callers.sh releases the others, and callers/README.md has the plan.
 set -eu
 
 . callers/project.sh
 
-release callers/endings.stet
+release callers/own_types.stet
 out/main | tail -n 1 | grep -x true
 
-# These say `must not panic`.
-release callers/strict.stet
-release callers/named.stet
+release callers/no_panic_unnamed.stet
+release callers/no_panic_named.stet
 out/main | tail -n 1 | grep '"shot".*"Miss"'
-release callers/laws.stet
+release callers/claims_several_calls.stet
 out/main | paste -s -d ' ' - | grep -x 'true true true true true true'

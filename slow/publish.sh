@@ -1,7 +1,7 @@
 #!/bin/sh
 # Checks that each claim in the package, however private, is proved for any importer and not just
-# for the calls that this project makes. It takes over a minute, so the gate doesn't run it. Run it
-# from the project's top after changing a claim or a spec function.
+# for the calls that this project makes. Run it from the project's top. callers/README.md has the
+# plan.
 set -eu
 
 scratch=$(mktemp -d)

@@ -1,6 +1,6 @@
 #!/bin/sh
-# Adds the package to a new project, as a user would, and releases programs that call it. A release
-# checks generic code again for the caller's own types, which nothing inside this project shows.
+# Releases README.md's examples and the demo from another project, and checks that each example
+# prints what README.md shows. callers/README.md has the plan.
 set -eu
 
 . callers/project.sh

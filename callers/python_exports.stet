@@ -1,5 +1,4 @@
 // A library for other languages that passes on a refusal, and the rest of the package's plain data.
-// test/library.sh releases it from another project.
 
 must terminate
 

@@ -1,5 +1,5 @@
-// A caller that uses names, takes rolls back, rules out panics and endless loops, and rests its own
-// claims on those of each call. slow/callers.sh releases it from another project.
+// Rules out panics and endless loops, and rests its own claims on those of named rolls and of
+// taking back.
 
 must not panic
 must terminate

@@ -1,5 +1,4 @@
-// Like promises.stet, for what the package promises about several calls. slow/callers.sh releases
-// it from another project.
+// Like claims_each_call.stet, for what the package promises about several calls.
 
 must not panic
 must terminate

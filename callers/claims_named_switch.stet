@@ -1,4 +1,4 @@
-// Repeats a promise about a named roll. test/relying.sh releases it from another project.
+// Repeats the rule about switching for a named roll, as a user's own claim.
 
 import sameluck { Record, Step }
 

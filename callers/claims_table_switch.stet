@@ -1,4 +1,4 @@
-// Repeats a promise about a table. test/relying.sh releases it from another project.
+// Repeats the rule about switching for a table, as a user's own claim.
 
 import sameluck { Record, Report, Step }
 

@@ -1,11 +1,11 @@
 #!/bin/sh
 # Releases a user's library for Python, and calls it from there. Its exports have the package's
-# types, which Python only takes from a pub module.
+# types, which Python only takes from a pub module. callers/README.md has the plan.
 set -eu
 
 . callers/project.sh
 
-as_user callers/library.stet > src/lib.stet
+as_user callers/python_exports.stet > src/lib.stet
 stet release --lib python src/lib.stet -o dist
 python3 -m zipfile -e dist/*.whl wheel
 

@@ -1,6 +1,5 @@
 // Repeats what each of the package's calls promises, as a user's own claims. A release then proves
-// them all again, without the package's own callers or saved proofs. test/relying.sh releases it
-// from another project.
+// them all again, without the package's own callers or saved proofs.
 
 must not panic
 must terminate

@@ -1,5 +1,4 @@
-// A caller that rules out panics and endless loops, and rests its own claims on those of each call.
-// slow/callers.sh releases it from another project.
+// Rules out panics and endless loops, and rests its own claims on those of the calls without names.
 
 must not panic
 must terminate

@@ -1,5 +1,4 @@
-// Relies on a table's having an outcome for each row. test/relying.sh releases it from another
-// project.
+// Rules out panics, and relies on a table's having an outcome for each row.
 
 must not panic
 

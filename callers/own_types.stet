@@ -1,5 +1,4 @@
 // Makes every call, with endings and failures of types that the package itself never uses.
-// slow/callers.sh releases it from another project.
 import sameluck { Record, Replay, Step }
 
 type Verdict = won | lost(Int)
