@@ -32,13 +32,8 @@ None.
 - Unicode's line and paragraph separators count as control characters in a refusal. Backslashes,
   quotes and marks of direction don't, so a name with a backslash and an r prints as one with a
   carriage return does.
-- A table's row with more weights than its named step has options is refused, even if they're zero.
 - Weights are taken as exactly the floats that they are, and -0.0 is zero. In an exact tie, the
   observed outcome stays. Between other named options, the name that sorts first wins it.
-- Only events and outcomes decide a departure. A policy whose decisions differ but whose rolls don't
-  has none, though its ending may change.
-- Rolls on a copy of a replay aren't reported. Like taking back, they let a policy see its luck in
-  advance.
 - Once a named roll is taken back, a replay's `names` may end in nones, which read as unnamed rolls.
   A report's histories never have them.
 - A seed has 2^62 different draws. Two whose numbers differ by a multiple of that share their luck.

@@ -14,7 +14,7 @@ readme_block() {
   ' "$package/README.md"
 }
 
-for example in 1 2; do
+for example in $(seq "$(grep -c '^```stet$' "$package/README.md")"); do
   readme_block stet $example > src/main.stet
   stet release
   out/main > printed.txt
